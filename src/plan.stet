@@ -1,0 +1,74 @@
+// What the engineer enters: the chambers, the arm's moves and the times. Everything else is derived
+// from a Plan.
+
+// A time that's typed into a cell. The top is over eleven days, and keeps sums far from overflow.
+pub type Millis = Int where 0 <= it <= 999_999_999
+pub type Step = Int where 1 <= it <= 999_999_999
+
+// `input` never runs out of new wafers, and `output` always has room for finished ones.
+pub type Station = input | chamber(Size) | output
+
+pub data Chamber {
+  name: Text,
+  step: Step,
+  process: Millis = 0,
+  // The longest that a finished wafer may stay, or none if it may stay for ever.
+  max_wait: Millis? = none,
+}
+
+pub data Move { from: Station, to: Station }
+
+pub data Plan {
+  chambers: List<Chamber> = [],
+  moves: List<Move> = [],
+  // The arm's time from one station to another. A trip that's missing hasn't been entered yet.
+  travel: Map<(Station, Station), Millis> = Map(),
+  pick: Millis = 0,
+  place: Millis = 0,
+}
+
+pub fn Plan.name_of(self, station: Station) -> Text {
+  match station {
+    :input => "In"
+    :chamber(index) => @chambers[index].name
+    :output => "Out"
+  }
+}
+
+pub fn Plan.stations(self) -> List<Station> {
+  var stations: List<Station> = [:input]
+  for index in 0..@chambers.size { stations.push(:chamber(index)) }
+  stations + [:output]
+}
+
+pub fn Plan.travel_time(self, from: Station, to: Station) -> Millis? {
+  if from == to { 0 } else { @travel.get((from, to)) }
+}
+
+// Three chambers in a row, which the arm empties from the last to the first.
+pub fn example() -> Plan {
+  var plan = Plan {
+    chambers: [
+      Chamber { name: "Etch", step: 1, process: 60_000, max_wait: 10_000 },
+      Chamber { name: "Rinse", step: 2, process: 35_000, max_wait: 5_000 },
+      Chamber { name: "Dry", step: 3, process: 20_000 },
+    ],
+    moves: [
+      Move { from: :chamber(2), to: :output },
+      Move { from: :chamber(1), to: :chamber(2) },
+      Move { from: :chamber(0), to: :chamber(1) },
+      Move { from: :input, to: :chamber(0) },
+    ],
+    pick: 1_000,
+    place: 1_000,
+  }
+
+  stations = plan.stations()
+  for i, from in stations {
+    for j, to in stations {
+      if i != j { plan.travel[(from, to)] = 1_000 + 500 * (i - j).abs() }
+    }
+  }
+
+  plan
+}

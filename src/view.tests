@@ -1,0 +1,12 @@
+// A Session runs the view with no terminal.
+import ./plan
+
+// Returns the text on the screen after these keys are typed.
+fn screen_after(keys: Str) -> Text {
+  var app = App.new(plan.example()), session = ui.Session.new((80, 24))
+  session.send_keys(keys)
+  frame = session.render((edit provider) => with ui.View = edit provider { show(edit app) })
+  frame.text()
+}
+
+test "the screen lists the moves" { expect screen_after("").contains("2  Rinse → Dry") }
