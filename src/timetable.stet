@@ -16,6 +16,8 @@ pub data Row {
   done: Int,      // The wafer has been placed, and its processing begins.
   // How long the wafer had been finished when the pick began. A wafer from In has none.
   wafer_wait: Int?,
+  // How far that is beyond the chamber's limit, or 0.
+  overstay: Int,
 }
 
 pub data Timetable {
@@ -30,21 +32,77 @@ data Leg { approach: Int, carry: Int, stay: Stay? }
 
 // The time that a wafer spends in a chamber. If `loaded_by` isn't an earlier row than the one that
 // picks the wafer, the stay crosses the cycle boundary.
-data Stay { chamber: Size, loaded_by: Size, process: Int }
+data Stay { chamber: Size, loaded_by: Size, process: Int, max_wait: Int? }
+
+// The longest that the timing may leave a finished wafer in each chamber.
+type Limits = List<Int?>
 
 pub fn of(plan: Plan) -> Timetable {
   if route.follow(plan).fault is some(fault) { fail Obstacle.route(fault) }
   var legs = List<Leg>()
   for row in 0..plan.moves.size { legs.push(leg_of(plan, row)) }
 
-  solution =
-    solver.solve(legs.size, constraints(legs)) else panic("a long enough cycle always fits")
+  var limits: Limits = plan.chambers.map(chamber => chamber.max_wait.map(ms => Int(ms)))
+  solution = solve(legs, limits) else relax(legs, edit limits)
   if solution.period == 0 { fail Obstacle.takes_no_time }
   Timetable {
     cycle: solution.period,
     rows: List.filled_by(legs.size, row => row_of(legs, solution, row)),
     bottleneck: solution.critical.map(link => link.origin),
   }
+}
+
+// The rows that take a wafer out after its limit.
+pub fn Timetable.late_rows(self) -> List<Size> {
+  var late = List<Size>()
+  for row, timing in @rows {
+    if timing.overstay > 0 { late.push(row) }
+  }
+
+  late
+}
+
+fn solve(legs: [Leg], limits: Limits) -> Solution? {
+  solver.solve(legs.size, constraints(legs, limits))
+}
+
+// For limits that can't all be kept. Keeps each that fits with the ones before it, and then raises
+// each of the others by as little as it can.
+fn relax(legs: [Leg], edit limits: Limits) -> Solution {
+  wanted = copy limits
+  limits = List.filled(wanted.size, none)
+  var best = solve(legs, limits) else panic("without limits, a long enough cycle always fits")
+  for chamber, limit in wanted {
+    if limit is some(ms) { _ = tighten(legs, chamber, ms, edit limits, edit best) }
+  }
+
+  for chamber, limit in wanted {
+    if limit is some(ms) and limits[chamber] is none {
+      // No wafer waits for longer than a cycle.
+      var too_short = ms, enough = best.period + 1
+      while enough - too_short > 1 {
+        middle = (too_short + enough) / 2
+        if tighten(legs, chamber, middle, edit limits, edit best) {
+          enough = middle
+        } else {
+          too_short = middle
+        }
+      }
+    }
+  }
+
+  best
+}
+
+// Sets one chamber's limit and updates the best timing, unless no timing would be left.
+fn tighten(legs: [Leg], chamber: Size, ms: Int, edit limits: Limits, edit best: Solution) -> Bool {
+  before = replace(edit limits[chamber], ms)
+  best = solve(legs, limits) else {
+    limits[chamber] = before
+    return false
+  }
+
+  true
 }
 
 fn row_before(row: Size, rows: Size) -> Size {
@@ -69,6 +127,7 @@ fn leg_of(plan: Plan, row: Size) -> Leg {
     chamber,
     loaded_by: loading_row(plan.moves, row),
     process: plan.chambers[chamber].process,
+    max_wait: plan.chambers[chamber].max_wait,
   }
 
   Leg { approach, carry, stay }
@@ -83,7 +142,7 @@ fn loading_row(moves: [Move], row: Size) -> Size {
 }
 
 // The solver's events are the beginnings of the picks.
-fn constraints(legs: [Leg]) -> List<Constraint> {
+fn constraints(legs: [Leg], limits: Limits) -> List<Constraint> {
   var all = List<Constraint>()
   for row, leg in legs {
     previous = row_before(row, legs.size)
@@ -100,6 +159,19 @@ fn constraints(legs: [Leg]) -> List<Constraint> {
     }
   }
 
+  // A limit pushes an earlier row, so going backward lets the solver settle in fewer passes.
+  for row, leg in reverse legs {
+    if leg.stay is some(stay) and limits[stay.chamber] is some(limit) {
+      all.push(Constraint {
+        from: row,
+        to: stay.loaded_by,
+        gap: -(legs[stay.loaded_by].carry + stay.process + limit),
+        laps: -laps(stay.loaded_by, row),
+        origin: :limit(stay.chamber),
+      })
+    }
+  }
+
   all
 }
 
@@ -109,15 +181,15 @@ fn row_of(legs: [Leg], solution: Solution, row: Size) -> Row {
   zero = solution.times[last] + legs[last].carry - solution.period
   pick = solution.times[row] - zero
   start = done_before(legs, solution, row_before(row, legs.size), row) - zero
-  Row {
-    start,
-    arm_wait: pick - start - leg.approach,
-    pick,
-    done: pick + leg.carry,
-    wafer_wait: leg.stay.map(stay => {
-      solution.times[row] - done_before(legs, solution, stay.loaded_by, row) - stay.process
-    }),
+  arm_wait = pick - start - leg.approach
+  var timing = Row { start, arm_wait, pick, done: pick + leg.carry, wafer_wait: none, overstay: 0 }
+  if leg.stay is some(stay) {
+    wait = solution.times[row] - done_before(legs, solution, stay.loaded_by, row) - stay.process
+    timing.wafer_wait = wait
+    if stay.max_wait is some(limit) and wait > limit { timing.overstay = wait - limit }
   }
+
+  timing
 }
 
 // When the move in row `earlier` last ended before `row` began, on the solver's clock.

@@ -36,6 +36,28 @@ test "an invalid route has no timetable, and nor has a cycle that takes no time"
   expect of(plan_of("iA Ao", [(1, 0, none)], travel: 0)) fails Obstacle.takes_no_time
 }
 
+test "the arm loads a chamber later, so that its wafer doesn't wait too long" {
+  expect wafer_waits(of(plan_of("Bo AB iA", [(1, 20, none), (2, 100, none)]))) == [0, 80, none]
+  timetable = of(plan_of("Bo AB iA", [(1, 20, 15), (2, 100, none)]))
+  expect timetable.cycle == 130 and timetable.late_rows().is_empty()
+  expect arm_waits(timetable) == [5, 0, 65] and wafer_waits(timetable) == [0, 15, none]
+}
+
+test "a wait that equals the limit is allowed, and one more millisecond is caught" {
+  expect of(plan_of("Bo AB iA", [(1, 5, 25), (2, 7, none)])).late_rows().is_empty()
+  timetable = of(plan_of("Bo AB iA", [(1, 5, 24), (2, 7, none)]))
+  expect timetable.rows.map(row => row.overstay) == [0, 1, 0]
+}
+
+// A's wafer has to sit through five trips. The arm's 150 ms of idling falls in A's stay or in C's.
+test "a wafer that must overstay does so by as little as it can, and other limits are kept" {
+  expect wafer_waits(of(plan_of("Co BC AB iA", [(1, 20, 0), (2, 200, none), (3, 60, none)])))
+    == [140, 0, 30, none]
+  timetable = of(plan_of("Co BC AB iA", [(1, 20, 0), (2, 200, none), (3, 60, 0)]))
+  expect timetable.cycle == 230 and timetable.late_rows() == [2]
+  expect wafer_waits(timetable) == [0, 0, 170, none]
+}
+
 // Plays three cycles on a running clock, standing still just as long as `waits` says. Returns the
 // last cycle's rows, or none if a wafer is taken too early.
 fn play(plan: Plan, waits: [Int]) -> List<Row>? {
@@ -53,7 +75,9 @@ fn play(plan: Plan, waits: [Int]) -> List<Row>? {
       now += plan.pick + plan.travel[(move.from, move.to)] + plan.place
       if move.to is :chamber(index) { ready[move.to] = now + plan.chambers[index].process }
       at = move.to
-      rows.push(Row { start, arm_wait: waits[row], pick, done: now - zero, wafer_wait })
+      limit = if move.from is :chamber(index) { plan.chambers[index].max_wait } else { none }
+      overstay = if (wafer_wait, limit) is (some(wait), some(ms)) { max(wait - ms, 0) } else { 0 }
+      rows.push(Row { start, arm_wait: waits[row], pick, done: now - zero, wafer_wait, overstay })
     }
   }
 
@@ -73,4 +97,48 @@ test "the cycle time doesn't depend on which move is listed first" (draw: Draw) 
   timetable = of(plan) catch :takes_no_time { return }
   plan.moves.push(plan.moves.remove(0))
   expect of(plan).cycle == timetable.cycle
+}
+
+test "entering the waits that were caught as the limits leaves none caught" (draw: Draw) {
+  var plan = draw.plan()
+  timetable = of(plan) catch :takes_no_time { return }
+  for row in timetable.late_rows() {
+    :chamber(index) = plan.moves[row].from else panic("only a chamber has a limit")
+    wait = timetable.rows[row].wafer_wait else panic("it waited")
+    plan.chambers[index].max_wait = max(wait, plan.chambers[index].max_wait else 0)
+  }
+
+  expect of(plan).late_rows().is_empty() and of(plan).cycle == timetable.cycle
+}
+
+// Tries every way for the arm to stand still for up to `most` in all, least first. Returns the
+// first cycle time that keeps every limit.
+fn shortest_by_search(plan: Plan, most: Int) -> Int? {
+  for total in 0..=most {
+    if spread(plan, [], total) is some(cycle) { return cycle }
+  }
+
+  none
+}
+
+fn spread(plan: Plan, waits: List<Int>, left: Int) -> Int? {
+  if waits.size == plan.moves.size - 1 {
+    rows = try play(plan, waits + [left])
+    return if rows.all(row => row.overstay == 0) { rows.last()?.done } else { none }
+  }
+
+  for wait in 0..=left {
+    if spread(plan, waits + [wait], left - wait) is some(cycle) { return cycle }
+  }
+
+  none
+}
+
+test "the cycle is the shortest that a search of every timing finds" {
+  moves = each("Bo AB iA", "iA Bo AB", "AB Bo iA")
+  (first, second) = (each(0, 2, 5, 9), each(0, 3, 8))
+  plan = plan_of(moves, [(1, first, each(0, 1, 3)), (2, second, each(0, 2))], travel: 1)
+  timetable = of(plan)
+  expected: Int? = if timetable.late_rows().is_empty() { timetable.cycle } else { none }
+  expect shortest_by_search(plan, 20) == expected
 }
