@@ -1,0 +1,92 @@
+// Reads a timetable for what the engineer wants to know: the output, and why the arm waits.
+import ./plan { Plan, Station }
+import ./timetable { Timetable }
+
+pub type Reason =
+  | processing(chamber: Size)  // The wafer to be picked isn't finished.
+  | holding(chamber: Size)     // Loaded any sooner, the wafer would wait too long in this chamber.
+
+// `rounding` is the part of the wait that's only there to make the cycle a whole number of ms.
+pub data Cause { reason: Reason?, rounding: Int }
+
+// Returns none if the arm doesn't wait in this row.
+pub fn cause_of_wait(plan: Plan, timetable: Timetable, row: Size) -> Cause? {
+  timing = timetable.rows[row]
+  if timing.arm_wait == 0 { return none }
+
+  // The cause is whatever would be the first to stop this pick from beginning sooner.
+  var cause = Cause { reason: none, rounding: timing.arm_wait }
+  move = plan.moves[row]
+  if move.from is :chamber(source) and timing.wafer_wait is some(wait) and wait < cause.rounding {
+    cause = Cause { reason: :processing(source), rounding: wait }
+  }
+
+  if move.to is :chamber(target) and plan.chambers[target].max_wait is some(limit) {
+    wait = wait_in(timetable, next_pick(plan, move.to, row + 1))
+    spare = max(limit - wait, 0)
+    if spare < cause.rounding { cause = Cause { reason: :holding(target), rounding: spare } }
+  }
+
+  cause
+}
+
+pub fn Cause.words(self, plan: Plan) -> Text {
+  reason = match @reason {
+    some(:processing(chamber)) => "{plan.chambers[chamber].name} process"
+    some(:holding(chamber)) => "{plan.chambers[chamber].name} limit"
+    none => return "rounding"
+  }
+
+  if @rounding == 0 { reason } else { "{reason} + {@rounding} rounding" }
+}
+
+// When the wafer that's in a chamber after so many moves is finished. That's below 0 if it finished
+// before this cycle began, and may be after this cycle ends.
+pub fn ready_time(plan: Plan, timetable: Timetable, chamber: Size, moves_made: Size) -> Int {
+  row = next_pick(plan, :chamber(chamber), moves_made)
+  ready = timetable.rows[row].pick - wait_in(timetable, row)
+  if row < moves_made { ready + timetable.cycle } else { ready }
+}
+
+// The first row from `first` on that picks from a station, going round into the next cycle.
+fn next_pick(plan: Plan, station: Station, first: Size) -> Size {
+  if plan.moves[first..].find_where(move => move.from == station) is some(at) { return first + at }
+  plan.moves.find_where(move => move.from == station)
+    else panic("a valid cycle empties what it loads")
+}
+
+fn wait_in(timetable: Timetable, row: Size) -> Int {
+  timetable.rows[row].wafer_wait else panic("that row picks from a chamber")
+}
+
+// Returns none if the cycle doesn't use this chamber.
+pub fn longest_wait(plan: Plan, timetable: Timetable, chamber: Size) -> Int? {
+  var waits = List<Int>()
+  for row, move in plan.moves {
+    if move.from == :chamber(chamber) { waits.push(wait_in(timetable, row)) }
+  }
+
+  waits.max()
+}
+
+pub fn wafers_per_cycle(plan: Plan) -> Size { plan.moves.count(move => move.to == :output) }
+
+// This is rounded down, so that it never promises more than the tool makes.
+pub fn wafers_per_hour(plan: Plan, timetable: Timetable) -> Text {
+  hundredths = wafers_per_cycle(plan) * 3_600_000 * 100 / timetable.cycle
+  "{(hundredths / 100).with_commas()}.{(hundredths % 100).zero_pad(2)}"
+}
+
+// Names what the cycle is waiting on.
+pub fn bottleneck(plan: Plan, timetable: Timetable) -> Text {
+  var names = List<Text>()
+  for origin in timetable.bottleneck {
+    match origin {
+      :arm => {}
+      :process(chamber) => _ = names.push_unique(plan.chambers[chamber].name)
+      :limit(chamber) => _ = names.push_unique("{plan.chambers[chamber].name} limit")
+    }
+  }
+
+  if names.is_empty() { "the arm" } else { names.sorted().join(", ") }
+}
