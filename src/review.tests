@@ -1,0 +1,52 @@
+import ./samples { plan_of }
+
+fn problem_with(moves: Str) -> Text? {
+  Review.new(plan_of(moves, [(1, 5, none), (2, 7, none)])).problem()
+}
+
+test "the example is valid" {
+  review = Review.new(plan.example())
+  expect review.problem() is none
+  expect review.summary() == "Cycle 69,000 ms for 1 wafer · 52.17 wafers/hour · paced by Etch"
+}
+
+test "each fault is put in words" {
+  expect problem_with("") == "There are no moves yet."
+  expect problem_with("iB") == "Move 1: In to B skips step 1."
+  expect problem_with("iA Ao") == "Move 2: A to Out skips step 2."
+  expect problem_with("AA") == "Move 1: A to A repeats step 1."
+  expect problem_with("BA") == "Move 1: B to A goes back to step 1."
+  expect problem_with("oA") == "Move 1: nothing can be picked from Out."
+  expect problem_with("Ai") == "Move 1: nothing can be placed at In."
+  expect problem_with("Bo Bo") == "Move 2: B is empty."
+  expect problem_with("iA iA") == "Move 2: A already holds a wafer."
+  expect problem_with("iA") == "The cycle can't repeat: A starts empty and ends full."
+  expect problem_with("Bo") == "The cycle can't repeat: B starts full and ends empty."
+}
+
+test "a missing travel time is asked for" {
+  review = Review.new(Plan { ..plan.example(), travel: Map() })
+  expect review.problem() == "Enter the travel time from Etch to Dry."
+  expect review.summary() == "No cycle time yet"
+}
+
+test "wafers that overstay are named and counted" {
+  expect Review.new(plan_of("Bo AB iA", [(1, 5, 20), (2, 7, 0)])).problem()
+    == "Move 1: the wafer in B waits 23 ms too long, and no timing of these moves keeps every limit."
+      + " 2 wafers overstay in all."
+}
+
+test "a move's story gives the cause of the arm's wait and of the wafer's" {
+  review = Review.new(plan_of("Bo AB iA", [(1, 20, 15), (2, 100, none)]))
+  expect review.explain(0) == "Sets off at 0, is done at 25. Waits 5 ms for B to finish."
+  expect review.explain(1)
+    == "Sets off at 25, is done at 45. The wafer is finished at 20, while the arm is on move 1."
+  expect review.explain(2)
+    == "Sets off at 45, is done at 130. Waits 65 ms so that the wafer won't wait longer in A."
+}
+
+test "a wait that began in the last cycle says so" {
+  review = Review.new(plan_of("Bo AB iA", [(1, 5, none), (2, 7, none)]))
+  expect review.explain(0)
+    .ends_with("finished at 47 in the last cycle, while the arm is on move 3.")
+}
