@@ -35,10 +35,19 @@ pub fn Plan.name_of(self, station: Station) -> Text {
   }
 }
 
+// In comes first, then the chambers, and then Out.
+pub fn Plan.station_at(self, position: Size) -> Station {
+  if position == 0 {
+    :input
+  } else if position <= @chambers.size {
+    :chamber(position - 1)
+  } else {
+    :output
+  }
+}
+
 pub fn Plan.stations(self) -> List<Station> {
-  var stations: List<Station> = [:input]
-  for index in 0..@chambers.size { stations.push(:chamber(index)) }
-  stations + [:output]
+  List.filled_by(@chambers.size + 2, position => @station_at(position))
 }
 
 pub fn Plan.travel_time(self, from: Station, to: Station) -> Millis? {

@@ -44,6 +44,14 @@ pub fn Review.problem(self) -> Text? {
   }
 }
 
+pub fn Review.is_at_fault(self, row: Size) -> Bool {
+  match @outcome {
+    :timed(times) => times.rows[row].overstay > 0
+    :blocked(:route(:wrong_step(at) | :source_empty(at) | :destination_full(at))) => at == row
+    :blocked(_) => false
+  }
+}
+
 fn Review.fault_words(self, fault: Fault) -> Text {
   match fault {
     :no_moves => "There are no moves yet."
@@ -77,6 +85,23 @@ fn Review.wrong_step_words(self, move: Move) -> Text {
   }
 
   "{@plan.name_of(move.from)} to {@plan.name_of(move.to)} {verb}"
+}
+
+pub fn Review.explain_start(self) -> Text {
+  :timed(times) = @outcome else return ""
+  var parts = List<Text>()
+  for chamber, wafer in @route.holdings[0] {
+    if wafer is none { continue }
+    ready = report.ready_time(@plan, times, chamber, 0)
+    state = if ready > 0 { "has {ms(ready)} to go" } else { "has waited {ms(-ready)}" }
+    parts.push("{@plan.chambers[chamber].name} {state}")
+  }
+
+  if parts.is_empty() {
+    "Every chamber starts empty."
+  } else {
+    "From the last cycle: {parts.join("; ")}."
+  }
 }
 
 // Tells the story of one move, with the cause of each of its waits.

@@ -1,15 +1,81 @@
 // What the screen shows, and what each key does.
 import extra/term_ui as ui
+import extra/tui { Run, Style }
 import ./app { App }
+import ./sheets { Sheet, alarm }
+
+const page_rows = 10
 
 pub fn show(edit app: App) {
-  ui.panel(
-    "Moves",
-    height: :fill,
-    () => for row, move in app.plan.moves {
-      ui.label("{row + 1}  {app.plan.name_of(move.from)} → {app.plan.name_of(move.to)}")
-    },
-  )
+  verdict(app)
+  lower = if app.sheet == :moves { Sheet.chambers } else { app.sheet }
+  ui.with_size((_, rows) => {
+    // The two rules, the two headings and the explanation take six rows. The lower sheet gets what
+    // the moves don't need, or up to half.
+    room = max(rows - 6, 0)
+    spare = max(room - Sheet.moves.grid(app.review.plan).rows, room / 2)
+    rule(app, [:moves])
+    sheet(app, :moves, :fill)
+    ui.column(height: :fixed(2), padding: (1, 0), () => ui.text(explanation(app)))
+    rule(app, [:chambers, :travel, :handling])
+    sheet(app, lower, :fixed(min(lower.grid(app.review.plan).rows, spare) + 1))
+  })
+
+  navigate(edit app)
   if ui.is_pressed(:char('q'), help: "quit") { ui.quit() }
   ui.key_help()
+}
+
+fn verdict(app: App) {
+  ui.label(" {app.review.summary()}", style: Style { bold: true })
+  ui.column(height: :fixed(2), padding: (1, 0), () => match app.review.problem() {
+    some(problem) => ui.text("✗ {problem}", style: alarm)
+    none =>
+      ui.text("✓ The cycle repeats, and no wafer waits too long.", style: Style { color: :green })
+  })
+}
+
+// A line across the screen, with the titles of the sheets that share the space below it.
+fn rule(app: App, titled: [Sheet]) {
+  ui.canvas(height: :fixed(1), (edit frame) => {
+    frame.put(0, 0, "─".repeat(frame.columns), Style { dim: true })
+    var x = 1
+    for each_sheet in titled {
+      is_current = each_sheet == app.sheet
+      title = if is_current { "[{each_sheet.title}]" } else { " {each_sheet.title} " }
+      frame.put(x, 0, title, Style { bold: is_current, dim: not is_current })
+      x += title.size + 1
+    }
+
+    if titled.has(:moves) {
+      frame.put(frame.columns - 14, 0, " times in ms ", Style { dim: true })
+    }
+  })
+}
+
+fn sheet(app: App, shown: Sheet, height: ui.Length) {
+  grid = shown.grid(app.review.plan)
+  ui.canvas(height: height, (edit frame) => {
+    grid.draw(edit frame, app.cursor_in(shown), shown == app.sheet, (row, column) => {
+      shown.cell(app.review, row, column)
+    })
+  })
+}
+
+fn explanation(app: App) -> Text {
+  row = app.cursor_in(:moves).row
+  if row == 0 { app.review.explain_start() } else { app.review.explain(row - 1) }
+}
+
+fn navigate(edit app: App) {
+  if ui.is_pressed(:up) or ui.is_pressed(:char('k')) { app.move_cursor(-1, 0) }
+  if ui.is_pressed(:down) or ui.is_pressed(:char('j')) { app.move_cursor(1, 0) }
+  if ui.is_pressed(:left) or ui.is_pressed(:char('h')) { app.move_cursor(0, -1) }
+  if ui.is_pressed(:right) or ui.is_pressed(:char('l')) { app.move_cursor(0, 1) }
+  if ui.is_pressed(:page_up) { app.move_cursor(-page_rows, 0) }
+  if ui.is_pressed(:page_down) { app.move_cursor(page_rows, 0) }
+  if ui.is_pressed(:home) { app.move_cursor(-app.cursor().row, 0) }
+  if ui.is_pressed(:end) { app.move_cursor(app.sheet.grid(app.review.plan).rows, 0) }
+  if ui.is_pressed(:tab, help: "sheet") { app.switch_sheet(1) }
+  if ui.is_pressed(:tab, mods: :shift) { app.switch_sheet(-1) }
 }

@@ -1,0 +1,155 @@
+// The columns of each table on the screen, and what its cells show.
+import extra/tui { Style }
+import ./grid { Cell, Column, Grid }
+import ./plan { Millis, Plan }
+import ./report
+import ./review { Review }
+import ./timetable { Timetable }
+
+// The columns before `first_column` are labels, which the cursor skips.
+pub table Sheet | title: Str | first_column: Size {
+  moves         | "Moves"    | 1
+  chambers      | "Chambers" | 0
+  travel        | "Travel"   | 1
+  handling      | "Handling" | 0
+}
+
+// What the engineer types is in color, and what's derived isn't.
+const entered = Style { color: :cyan }
+const muted = Style { dim: true }
+pub const alarm = Style { color: :red, bold: true }
+
+const move_columns: List<Column> = [
+  Column { title: "#", is_number: true },
+  Column { title: "From" },
+  Column { title: "To" },
+  Column { title: "Pick at", is_number: true },
+  Column { title: "Arm wait", is_number: true },
+  Column { title: "Cause" },
+  Column { title: "Wafer wait", is_number: true },
+]
+
+const chamber_columns: List<Column> = [
+  Column { title: "Name" },
+  Column { title: "Step", is_number: true },
+  Column { title: "Process", is_number: true },
+  Column { title: "Max wait", is_number: true },
+  Column { title: "Waited", is_number: true },
+]
+
+// In the moves, row 0 is the start of the cycle, so a move's row is its number.
+pub fn Sheet.grid(self, plan: Plan) -> Grid {
+  match self {
+    :moves => Grid {
+      columns: move_columns + plan.chambers.map(chamber => Column { title: chamber.name }),
+      rows: plan.moves.size + 1,
+    }
+    :chambers => Grid { columns: chamber_columns, rows: plan.chambers.size }
+    :travel => {
+      targets = plan.stations().map(to => Column { title: plan.name_of(to), is_number: true })
+      Grid { columns: [Column { title: "From / To" }] + targets, rows: targets.size }
+    }
+    :handling => Grid {
+      columns: [
+        Column { title: "Pick", is_number: true },
+        Column { title: "Place", is_number: true },
+      ],
+      rows: 1,
+    }
+  }
+}
+
+pub fn Sheet.cell(self, review: Review, row: Size, column: Size) -> Cell {
+  match self {
+    :moves if column >= move_columns.size => holding_cell(review, row, column - move_columns.size)
+    :moves if row == 0 => Cell { text: if column == 1 { "start" } else { "" }, style: muted }
+    :moves => move_cell(review, row - 1, column)
+    :chambers => chamber_cell(review, row, column)
+    :travel => travel_cell(review, row, column)
+    :handling => time_cell(if column == 0 { review.plan.pick } else { review.plan.place })
+  }
+}
+
+fn time_cell(time: Millis) -> Cell { Cell { text: time.with_commas(), style: entered } }
+
+// The mark is for screens without color.
+fn wait_cell(wait: Int, is_too_long: Bool) -> Cell {
+  if is_too_long { return Cell { text: "! {wait.with_commas()}", style: alarm } }
+  Cell { text: wait.with_commas(), style: if wait == 0 { muted } else { Style {} } }
+}
+
+fn move_cell(review: Review, row: Size, column: Size) -> Cell {
+  plan = review.plan
+  match column {
+    0 if review.is_at_fault(row) => Cell { text: "!{row + 1}", style: alarm }
+    0 => Cell { text: "{row + 1}" }
+    1 => Cell { text: plan.name_of(plan.moves[row].from), style: entered }
+    2 => Cell { text: plan.name_of(plan.moves[row].to), style: entered }
+    else => if review.outcome is :timed(times) {
+      timing_cell(plan, times, row, column)
+    } else {
+      Cell {}
+    }
+  }
+}
+
+fn timing_cell(plan: Plan, times: Timetable, row: Size, column: Size) -> Cell {
+  timing = times.rows[row]
+  match column {
+    3 => Cell { text: timing.pick.with_commas() }
+    4 => wait_cell(timing.arm_wait, false)
+    5 => Cell { text: report.cause_of_wait(plan, times, row)?.words(plan) else "" }
+    else => if timing.wafer_wait is some(wait) {
+      wait_cell(wait, timing.overstay > 0)
+    } else {
+      Cell {}
+    }
+  }
+}
+
+fn holding_cell(review: Review, moves_made: Size, chamber: Size) -> Cell {
+  held = review.route.holdings.get(moves_made) else return Cell {}
+  wafer = held[chamber] else return Cell { text: "·", style: muted }
+  :timed(times) = review.outcome else return Cell { text: "W{wafer}" }
+  now = if moves_made == 0 { 0 } else { times.rows[moves_made - 1].done }
+  waited = now - report.ready_time(review.plan, times, chamber, moves_made)
+  if waited < 0 {
+    Cell { text: "W{wafer}" }
+  } else if review.plan.chambers[chamber].max_wait is some(limit) and waited > limit {
+    Cell { text: "W{wafer}!", style: alarm }
+  } else {
+    Cell { text: "W{wafer}*", style: Style { color: :yellow } }
+  }
+}
+
+fn chamber_cell(review: Review, row: Size, column: Size) -> Cell {
+  chamber = review.plan.chambers[row]
+  match column {
+    0 => Cell { text: chamber.name, style: entered }
+    1 => Cell { text: "{chamber.step}", style: entered }
+    2 => time_cell(chamber.process)
+    3 => if chamber.max_wait is some(limit) {
+      time_cell(limit)
+    } else {
+      Cell { text: "none", style: entered }
+    }
+    else => {
+      :timed(times) = review.outcome else return Cell {}
+      wait = report.longest_wait(review.plan, times, row)
+        else return Cell { text: "unused", style: muted }
+      wait_cell(wait, chamber.max_wait is some(limit) and wait > limit)
+    }
+  }
+}
+
+fn travel_cell(review: Review, row: Size, column: Size) -> Cell {
+  from = review.plan.station_at(row)
+  if column == 0 { return Cell { text: review.plan.name_of(from) } }
+  to = review.plan.station_at(column - 1)
+  if from == to { return Cell { text: "·", style: muted } }
+  if review.plan.travel_time(from, to) is some(time) { return time_cell(time) }
+  Cell {
+    text: "?",
+    style: if review.outcome == :blocked(:no_travel(from, to)) { alarm } else { entered },
+  }
+}
