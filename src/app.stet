@@ -1,14 +1,28 @@
 // The state of the interface, and what the user can do to it. There are no ports here.
+import ./fields { Field }
 import ./grid { Cursor }
 import ./plan { Plan }
 import ./review { Review }
 import ./sheets { Sheet }
+
+pub type Mode = browsing | typing(Field)
+
+// A line for the user, which stays until the next key.
+pub data Notice { text: Text, is_error: Bool = false }
+
+// A plan that undo or redo can go to, with the place where it was changed.
+data Version { plan: Frozen<Plan>, sheet: Sheet, cursor: Cursor }
 
 pub type App {
   // This is frozen because the whole App is copied at each key.
   pub readonly review: Frozen<Review>,
   pub readonly sheet: Sheet = :moves,
   cursors: [Cursor; 4],
+  pub mode: Mode = :browsing,
+  pub typed: Text = "",
+  pub notice: Notice? = none,
+  past: List<Version> = [],
+  future: List<Version> = [],
 }
 
 pub fn App.new(take plan: Plan) -> App {
@@ -47,4 +61,58 @@ fn App.confine_cursors(edit self) {
     cursor = @cursor_in(sheet)
     @put_cursor(sheet, cursor.row, cursor.column)
   }
+}
+
+pub fn App.tell(edit self, text: Str) { @notice = Notice { text } }
+pub fn App.refuse(edit self, text: Str) { @notice = Notice { text, is_error: true } }
+
+pub fn App.field(self) -> Field? { @sheet.field(@review.plan, @cursor()) }
+
+pub fn App.start_typing(edit self, first_keys: Str) {
+  field = @field() else return @refuse("This cell can't be typed into.")
+  @mode = :typing(field)
+  @typed = first_keys
+}
+
+// Text that's refused stays, to be corrected. If nothing was typed, the cell keeps its value.
+pub fn App.finish_typing(edit self, field: Field) {
+  if not @typed.is_empty() {
+    var changed = copy @review.plan
+    field.enter(edit changed, @typed) catch refusal { return @refuse(refusal.message) }
+    @change_to(changed)
+  }
+
+  @mode = :browsing
+}
+
+// Every edit comes through here, so that it can be undone.
+fn App.change_to(edit self, take changed: Plan) {
+  if changed == @review.plan { return }
+  @past.push(Version { plan: Frozen.of(@review.plan), sheet: @sheet, cursor: @cursor() })
+  @future.clear()
+  @show_plan(changed)
+}
+
+fn App.show_plan(edit self, take plan: Plan) {
+  @review = Frozen.of(Review.new(plan))
+  @confine_cursors()
+}
+
+pub fn App.undo(edit self) {
+  version = @past.pop() else return @refuse("There's nothing to undo.")
+  @future.push(@go_to(version))
+}
+
+pub fn App.redo(edit self) {
+  version = @future.pop() else return @refuse("There's nothing to redo.")
+  @past.push(@go_to(version))
+}
+
+// Returns the way back.
+fn App.go_to(edit self, version: Version) -> Version {
+  back = Version { ..version, plan: Frozen.of(@review.plan) }
+  @sheet = version.sheet
+  @cursors[Int(@sheet)] = version.cursor
+  @show_plan(version.plan)
+  back
 }

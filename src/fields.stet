@@ -37,8 +37,6 @@ pub fn Field.label(self, plan: Plan) -> Text {
   }
 }
 
-pub fn Field.is_number(self) -> Bool { self is not (:pickup(_) | :destination(_) | :name(_)) }
-
 pub fn Field.enter(self, edit plan: Plan, typed: Str) {
   text = unicode.trim(typed)
   match self {

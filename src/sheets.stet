@@ -1,6 +1,7 @@
 // The columns of each table on the screen, and what its cells show.
 import extra/tui { Style }
-import ./grid { Cell, Column, Grid }
+import ./fields { Field }
+import ./grid { Cell, Column, Cursor, Grid }
 import ./plan { Millis, Plan }
 import ./report
 import ./review { Review }
@@ -56,6 +57,26 @@ pub fn Sheet.grid(self, plan: Plan) -> Grid {
       ],
       rows: 1,
     }
+  }
+}
+
+// Returns none for a cell that can't be typed into.
+pub fn Sheet.field(self, plan: Plan, cursor: Cursor) -> Field? {
+  row = cursor.row
+  match (self, cursor.column) {
+    (:moves, 1) if row > 0 => :pickup(row - 1)
+    (:moves, 2) if row > 0 => :destination(row - 1)
+    (:moves, _) => none
+    (:chambers, _) if plan.chambers.is_empty() => none
+    (:chambers, 0) => :name(row)
+    (:chambers, 1) => :step(row)
+    (:chambers, 2) => :process(row)
+    (:chambers, 3) => :max_wait(row)
+    (:chambers, _) => none
+    (:travel, column) if column == row + 1 => none
+    (:travel, column) => :travel(plan.station_at(row), plan.station_at(column - 1))
+    (:handling, 0) => :pick
+    (:handling, _) => :place
   }
 }
 

@@ -1,7 +1,8 @@
 // What the screen shows, and what each key does.
 import extra/term_ui as ui
-import extra/tui { Run, Style }
+import extra/tui { Style }
 import ./app { App }
+import ./fields { Field }
 import ./sheets { Sheet, alarm }
 
 const page_rows = 10
@@ -21,9 +22,50 @@ pub fn show(edit app: App) {
     sheet(app, lower, :fixed(min(lower.grid(app.review.plan).rows, spare) + 1))
   })
 
+  notice_line(edit app)
+  match app.mode {
+    :browsing => browse(edit app)
+    :typing(field) => prompt(edit app, field)
+  }
+}
+
+fn notice_line(edit app: App) {
+  ui.intercept_keys(_ => {
+    app.notice = none
+    false
+  })
+
+  notice = app.notice else return ui.label("")
+  ui.column(
+    padding: (1, 0),
+    () => ui.text(notice.text, style: if notice.is_error { alarm } else { Style {} }),
+  )
+}
+
+fn browse(edit app: App) {
   navigate(edit app)
+  if ui.is_pressed(:enter, help: "edit") { app.start_typing("") }
+  for digit in "0123456789".chars {
+    if ui.is_pressed(:char(digit)) { app.start_typing("{digit}") }
+  }
+
+  if ui.is_pressed(:char('u'), help: "undo") { app.undo() }
+  if ui.is_pressed(:char('r')) { app.redo() }
   if ui.is_pressed(:char('q'), help: "quit") { ui.quit() }
-  ui.key_help()
+  ui.row(padding: (1, 0), () => ui.key_help())
+}
+
+fn prompt(edit app: App, field: Field) {
+  cursor = app.cursor()
+  current = app.sheet.cell(app.review, cursor.row, cursor.column).text
+  ui.row(gap: 1, padding: (1, 0), () => {
+    ui.label("{field.label(app.review.plan)}:", style: Style { bold: true })
+    if ui.text_input("value", edit app.typed, placeholder: "{current}  (Esc keeps it)") {
+      app.finish_typing(field)
+    }
+  })
+
+  if ui.is_pressed(:escape) { app.mode = :browsing }
 }
 
 fn verdict(app: App) {

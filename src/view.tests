@@ -62,3 +62,39 @@ test "the start row says what's carried over from the last cycle" {
   expect screen_after("k", plan_of("Bo AB iA", [(1, 5, none), (2, 7, none)]))
     .contains("From the last cycle: A has 5 ms to go; B has waited 13 ms.")
 }
+
+test "typing a digit starts an edit, and the table is worked out again" {
+  expect screen_after("\tll7").contains("Etch process time: 7")
+  expect screen_after("\tll71s\r").contains("Cycle 80,000 ms for 1 wafer · 45.00 wafers/hour")
+}
+
+test "Escape, or Enter on nothing, keeps the value" {
+  expect selected_after(each("\tlll5\x1b", "\tlll\r\r")) == "10,000"
+}
+
+test "text that's refused stays, and the complaint goes at the next key" {
+  refused = screen_after("\tll1.5\r")
+  expect refused.contains("Type whole milliseconds") and refused.contains("process time: 1.5")
+  expect not screen_after("\tll1.5\rs").contains("Type whole")
+  expect selected_after("\tll1.5\rs\r") == "1,500"
+}
+
+test "letters go to the cell that's being typed, and aren't commands" {
+  expect screen_after("\t\rquench\r").contains("4 In quench")
+}
+
+test "each sheet's cells can be typed into, but not what's derived" {
+  expect screen_after("\rr\r").contains("Move 1: Rinse to Out skips step 3.")
+  expect screen_after("l\rin\r").contains("Move 1: nothing can be placed at In.")
+  expect screen_after("\tl2\r").contains("Etch 2 60,000")
+  expect screen_after("\tlll\rnone\r").contains("Etch 1 60,000 none")
+  expect screen_after("\t\t9\r").contains("In · 9 2,000")
+  expect screen_after("\t\t\t8\rl9\r").contains("Pick Place\n8 9")
+  expect screen_after(each("ll5", "k\r", "\tllll5", "\t\th5")).contains("can't be typed into")
+}
+
+test "undo and redo go back to the cell that changed" {
+  expect selected_after("\tll7\r\tu") == "60,000" and selected_after("\tll7\r\tur") == "7"
+  expect screen_after("u").contains("nothing to undo")
+  expect screen_after("\tll7\ru8\rr").contains("nothing to redo")
+}
