@@ -3,6 +3,7 @@ import ./fields { Field }
 import ./grid { Cursor }
 import ./plan { Plan }
 import ./review { Review }
+import ./rows
 import ./sheets { Sheet }
 
 pub type Mode = browsing | typing(Field)
@@ -83,6 +84,75 @@ pub fn App.finish_typing(edit self, field: Field) {
   }
 
   @mode = :browsing
+}
+
+// Adds a move below the cursor, or a chamber after the last.
+pub fn App.add_row(edit self) {
+  var changed = copy @review.plan
+  row = @cursor().row
+  match @sheet {
+    :moves => {
+      rows.insert_move(edit changed, row)
+      @change_to(changed)
+      @put_cursor(:moves, row + 1, 1)
+    }
+    :chambers => {
+      rows.add_chamber(edit changed)
+      @change_to(changed)
+      @put_cursor(:chambers, @review.plan.chambers.size - 1, 0)
+      @start_typing("")
+    }
+    :travel | :handling => @refuse("Rows are added in Moves or in Chambers.")
+  }
+}
+
+pub fn App.delete_row(edit self) {
+  var changed = copy @review.plan
+  row = @cursor().row
+  if @sheet == :moves and row > 0 {
+    _ = changed.moves.remove(row - 1)
+  } else if @sheet == :chambers and row < changed.chambers.size {
+    rows.remove_chamber(edit changed, row)
+    lost = (@review.plan.moves.size - changed.moves.size).with_noun("move", "moves")
+    @tell("Deleted {@review.plan.chambers[row].name} and {lost}. Press u to undo.")
+  } else {
+    return @refuse("Only a move or a chamber can be deleted.")
+  }
+
+  @change_to(changed)
+}
+
+// Swaps the selected move with the one that's `by` rows below it.
+pub fn App.shift_move(edit self, by: Int) {
+  var changed = copy @review.plan
+  row = @cursor().row - 1
+  if @sheet != :moves or row < 0 or not 0 <= row + by < changed.moves.size { return }
+  changed.moves.swap(row, row + by)
+  @change_to(changed)
+  @move_cursor(by, 0)
+}
+
+pub fn App.next_station(edit self) {
+  var changed = copy @review.plan
+  match @field() {
+    some(:pickup(row)) =>
+      changed.moves[row].from = rows.next_station(changed, changed.moves[row].from)
+    some(:destination(row)) =>
+      changed.moves[row].to = rows.next_station(changed, changed.moves[row].to)
+    else => return
+  }
+
+  @change_to(changed)
+}
+
+pub fn App.fill_travel(edit self) {
+  var changed = copy @review.plan
+  if @field() is some(:travel(from, to)) and changed.travel_time(from, to) is some(time) {
+    rows.fill_travel(edit changed, time)
+    @change_to(changed)
+  } else {
+    @refuse("Select a travel time to copy to the empty cells.")
+  }
 }
 
 // Every edit comes through here, so that it can be undone.

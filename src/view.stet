@@ -49,10 +49,22 @@ fn browse(edit app: App) {
     if ui.is_pressed(:char(digit)) { app.start_typing("{digit}") }
   }
 
+  edit_rows(edit app)
   if ui.is_pressed(:char('u'), help: "undo") { app.undo() }
   if ui.is_pressed(:char('r')) { app.redo() }
   if ui.is_pressed(:char('q'), help: "quit") { ui.quit() }
   ui.row(padding: (1, 0), () => ui.key_help())
+}
+
+// The keys are only listed on the sheets where they do something.
+fn edit_rows(edit app: App) {
+  has_rows = app.sheet is :moves | :chambers
+  if ui.is_pressed(:char('a'), help: if has_rows { "add" } else { "" }) { app.add_row() }
+  if ui.is_pressed(:char('d'), help: if has_rows { "delete" } else { "" }) { app.delete_row() }
+  if app.sheet == :travel and ui.is_pressed(:char('f'), help: "fill blanks") { app.fill_travel() }
+  if ui.is_pressed(:char('K')) { app.shift_move(-1) }
+  if ui.is_pressed(:char('J')) { app.shift_move(1) }
+  if ui.is_pressed(:char(' ')) { app.next_station() }
 }
 
 fn prompt(edit app: App, field: Field) {

@@ -98,3 +98,43 @@ test "undo and redo go back to the cell that changed" {
   expect screen_after("u").contains("nothing to undo")
   expect screen_after("\tll7\ru8\rr").contains("nothing to redo")
 }
+
+test "a table can be built from nothing" {
+  chambers = "\taCVD\rll30s\r"
+  travel = "\thl2s\rf"
+  screen = screen_after(chambers + travel + "\t\taa", Plan {})
+  expect screen.contains("Cycle 36,000 ms for 1 wafer · 100.00 wafers/hour · paced by CVD")
+}
+
+test "Space steps through the stations" {
+  expect selected_after(" ") == "Out" and selected_after("  ") == "In"
+  expect selected_after("l  ") == "Etch"
+}
+
+test "J and K reorder the moves, and stop at the ends" {
+  expect screen_after("J").contains("1 Rinse Dry") and selected_after("J") == "Dry"
+  expect screen_after("JJJJJKKKKK") == screen_after("")
+}
+
+test "deleting a move or a chamber can be undone" {
+  expect screen_after("d").contains("Dry starts empty and ends full")
+  expect screen_after("\td").contains("Deleted Etch and 2 moves.")
+  expect screen_after("k\tddduuu") == screen_after("k\t")
+}
+
+test "no keys break the screen, and undo always leads back" (
+  choices: List<u8>,
+  columns: u8,
+  rows: u8,
+) {
+  var app = App.new(plan.example()), session = ui.Session.new((Int(columns), Int(rows)))
+  _ = session.render((edit provider) => with ui.View = edit provider { show(edit app) })
+  for choice in choices.first_items(60) {
+    events = session.active_events()
+    session.send_event(events[choice % events.size])
+    _ = session.render((edit provider) => with ui.View = edit provider { show(edit app) })
+  }
+
+  for _ in choices.first_items(60) { app.undo() }
+  expect app.review.plan == plan.example()
+}

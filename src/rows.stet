@@ -1,0 +1,70 @@
+// Edits that add, remove or fill more than one cell.
+import ./fields
+import ./plan { Chamber, Millis, Move, Plan, Station, Step }
+import ./route
+
+// The new move takes the wafer that was just placed on to its next step, or else fetches a new one.
+pub fn insert_move(edit plan: Plan, row: Size) {
+  from: Station = if row > 0 and plan.moves[row - 1].to is :chamber(index) {
+    :chamber(index)
+  } else {
+    :input
+  }
+
+  next = route.step_of(plan, from) + 1
+  to = plan.stations().first_where(station => route.step_of(plan, station) == next) else :output
+  plan.moves.insert(row, Move { from, to })
+}
+
+// The new chamber does a new last step. If there's no step number left, it shares the last.
+pub fn add_chamber(edit plan: Plan) {
+  end = route.step_of(plan, :output)
+  step = Step.of(end) else Step(end - 1)
+  var number = plan.chambers.size + 1
+  while not is_free(plan, "PM{number}") { number += 1 }
+  plan.chambers.push(Chamber { name: "PM{number}", step })
+}
+
+fn is_free(plan: Plan, name: Str) -> Bool {
+  fields.check_name(plan, name, plan.chambers.size) catch _ { return false }
+  true
+}
+
+// The chamber's moves and travel times go with it.
+pub fn remove_chamber(edit plan: Plan, removed: Size) {
+  _ = plan.chambers.remove(removed)
+  plan.moves = plan.moves.filter_map(move => {
+    Move { from: try renumbered(move.from, removed), to: try renumbered(move.to, removed) }
+  })
+
+  plan.travel = Map.of_pairs(plan.travel.filter_map(((from, to), time) => {
+    ((try renumbered(from, removed), try renumbered(to, removed)), time)
+  }))
+}
+
+fn renumbered(station: Station, removed: Size) -> Station? {
+  match station {
+    :chamber(index) if index == removed => none
+    :chamber(index) if index > removed => :chamber(index - 1)
+    else => station
+  }
+}
+
+// Gives this time to every trip that has none.
+pub fn fill_travel(edit plan: Plan, time: Millis) {
+  stations = plan.stations()
+  for from in stations {
+    for to in stations {
+      if plan.travel_time(from, to) is none { plan.travel[(from, to)] = time }
+    }
+  }
+}
+
+// After Out comes In again.
+pub fn next_station(plan: Plan, station: Station) -> Station {
+  match station {
+    :input => plan.station_at(1)
+    :chamber(index) => plan.station_at(index + 2)
+    :output => :input
+  }
+}
