@@ -6,7 +6,10 @@ import ./review { Review }
 import ./rows
 import ./sheets { Sheet }
 
-pub type Mode = browsing | typing(Field)
+pub type Mode = browsing | typing(Field) | confirming_quit
+
+// Work on files, which the view asks main to do.
+pub type Request = save | overwrite | save_and_quit
 
 // A line for the user, which stays until the next key.
 pub data Notice { text: Text, is_error: Bool = false }
@@ -22,13 +25,17 @@ pub type App {
   pub mode: Mode = :browsing,
   pub typed: Text = "",
   pub notice: Notice? = none,
+  pub request: Request? = none,
+  saved: Frozen<Review>,
   past: List<Version> = [],
   future: List<Version> = [],
 }
 
 pub fn App.new(take plan: Plan) -> App {
+  review = Frozen.of(Review.new(plan))
   var app = App {
-    review: Frozen.of(Review.new(plan)),
+    saved: review,
+    review,
     cursors: [Cursor { row: 1 }, Cursor {}, Cursor { column: 2 }, Cursor {}],
   }
 
@@ -63,6 +70,9 @@ fn App.confine_cursors(edit self) {
     @put_cursor(sheet, cursor.row, cursor.column)
   }
 }
+
+pub fn App.has_changes(self) -> Bool { @review.plan != @saved.plan }
+pub fn App.mark_saved(edit self) { @saved = @review }
 
 pub fn App.tell(edit self, text: Str) { @notice = Notice { text } }
 pub fn App.refuse(edit self, text: Str) { @notice = Notice { text, is_error: true } }

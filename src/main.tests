@@ -1,37 +1,123 @@
-// These tests run the real main on a fake terminal. Time is simulated, so waiting takes no time.
+// These tests run the real main on a simulated machine.
 import sockets { FakeSignals }
-import system { FakeEnv, FakeLog, FakeStdin, FakeStdout }
+import system { FakeDisk, FakeEnv, FakeLog, FakeStdin, FakeStdout }
 import unix { FakeTerminal }
+import extra/tui
+import server/scenarios { HostProcess, becomes_true, read_file, start_command, write_file }
 
-with Env = FakeEnv.new(),
-  Log = FakeLog.new(),
-  Signals = FakeSignals.new(),
-  Stdin = FakeStdin { input: [], stays_open: true },
-  Stdout, Console = FakeStdout.new(),
-  Terminal = FakeTerminal.new()
+fn screen(app: HostProcess) -> Text {
+  var pane = tui.Pane.new(80, 24, 0)
+  _ = pane.push(app.terminal_output().bytes)
+  pane.frame(0).text()
+}
 
-test "q quits, and the terminal is put back" {
-  // If the q were lost, the program would rightly keep running.
-  run_as_written()
-  Stdin.after(2s, "q")
+// Types the keys, and waits for the screen to show the text.
+fn press(app: HostProcess, keys: Str, expected: Str) {
+  app.type_text(keys)
+  expect becomes_true(5s, () => screen(app).contains(expected))
+}
+
+fn start(arguments: Str) -> HostProcess {
+  app = start_command(arguments, has_terminal: true)
+  press(app, "", "[Moves]")
+  app
+}
+
+fn exit_code(app: HostProcess, keys: Str) -> Int? {
+  app.type_text(keys)
+  app.wait_for_exit(10s)
+}
+
+fn etch_time(name: Str) -> Int? {
+  saved = document.decode(try read_file(name)) catch _ { panic("the file is damaged") }
+  saved.chambers[0].process
+}
+
+test "a table that's saved is there the next time" with scenarios {
+  scenarios.run(main, autostart: false, () => {
+    first = start("")
+    press(first, "\tll71s\r", "moves.json (changed)")
+    press(first, "s", "Saved moves.json")
+    expect exit_code(first, "q") == 0 and etch_time("moves.json") == 71_000
+
+    second = start("moves.json")
+    press(second, "", "Cycle 80,000 ms")
+    expect exit_code(second, "q") == 0
+  })
+}
+
+test "quitting with changes asks first" with scenarios {
+  scenarios.run(main, autostart: false, () => {
+    app = start("t.json")
+    press(app, "\tll7\rq", "Save the changes?")
+    expect exit_code(app, "n") == 0 and read_file("t.json") is none
+
+    again = start("t.json")
+    press(again, "\tll7\r\x03", "Save the changes?")
+    expect exit_code(again, "y") == 0 and etch_time("t.json") == 7
+  })
+}
+
+test "of two copies that save at once, one is told, and may then overwrite" with scenarios {
+  scenarios.run(main, autostart: false, () => {
+    apps = [start("t.json"), start("t.json")]
+    press(apps[0], "\tll100\r", "(changed)")
+    press(apps[1], "\tll101\r", "(changed)")
+    for app in apps { app.type_text("s") }
+    expect becomes_true(5s, () => apps.count(app => screen(app).contains("Saved t.json")) == 1)
+
+    winner = apps.find_where(app => screen(app).contains("Saved t.json")) else panic("one saved")
+    loser = 1 - winner
+    press(apps[loser], "", "something else has changed the file")
+    expect etch_time("t.json") == 100 + winner
+    press(apps[loser], "S", "Saved t.json")
+    expect etch_time("t.json") == 100 + loser
+    expect apps.all(app => exit_code(app, "q") == 0)
+  })
+}
+
+test "a save that fails doesn't quit" with scenarios {
+  scenarios.run(main, autostart: false, () => {
+    app = start("t.json")
+    scenarios.main_host().edit_disk(disk => disk.free_bytes = 0)
+    press(app, "dqy", "Not saved")
+    expect exit_code(app, "qn") == 0
+  })
+}
+
+test "a file that isn't a table is left alone" with scenarios {
+  scenarios.run(main, autostart: false, () => {
+    write_file("t.json", "shopping list")
+    result = scenarios.run_command("t.json")
+    expect result.exit_code == 1 and result.stderr.contains("isn't a move table")
+    expect read_file("t.json") == "shopping list"
+  })
+}
+
+test "Ctrl-C isn't a success" with scenarios {
+  scenarios.run(main, autostart: false, () => { expect exit_code(start(""), "\x03") == 130 })
+}
+
+test "it says so if there's no terminal" with scenarios {
+  scenarios.run(main, autostart: false, () => {
+    result = scenarios.run_command("")
+    expect result.exit_code == 1 and result.stderr.contains("can't use the terminal")
+  })
+}
+
+test "the terminal is put back after a quit, and after SIGTERM"
+    with Env = FakeEnv.new(),
+      Fs, Disk = FakeDisk.new(),
+      Log = FakeLog.new(),
+      Signals = FakeSignals.new(),
+      Stdin = FakeStdin { input: [], stays_open: true },
+      Stdout, Console = FakeStdout.new(),
+      Terminal = FakeTerminal.new() {
+  run_as_written()  // If the key or the signal were lost, the program would rightly keep running.
+  Stdin.after(1s, "q")
   expect main() == 0 and Terminal.mode is :normal
-  expect Stdout.out.contains("Etch")
-}
 
-test "Ctrl-C isn't a success" {
-  run_as_written()
-  Stdin.after(1s, "\x03")
-  expect main() == 130
-}
-
-test "the terminal is put back after SIGTERM" {
-  run_as_written()  // If the signal were lost, the program would rightly keep running.
   Signals.after(1s, :term)
   _ = main()
   expect Terminal.mode is :normal and Signals.exit_signal == :term
-}
-
-test "it says so if there's no terminal" {
-  Terminal.attached = false
-  expect main() == 1 and Log.lines.any(line => line.contains("can't use the terminal"))
 }

@@ -7,7 +7,11 @@ import ./sheets { Sheet, alarm }
 
 const page_rows = 10
 
-pub fn show(edit app: App) {
+pub fn show(edit app: App, file_name: Str) {
+  ui.label(
+    " Wafer moves · {file_name}{if app.has_changes() { " (changed)" } else { "" }}",
+    style: Style { dim: true },
+  )
   verdict(app)
   lower = if app.sheet == :moves { Sheet.chambers } else { app.sheet }
   ui.with_size((_, rows) => {
@@ -26,6 +30,7 @@ pub fn show(edit app: App) {
   match app.mode {
     :browsing => browse(edit app)
     :typing(field) => prompt(edit app, field)
+    :confirming_quit => quit_dialog(edit app)
   }
 }
 
@@ -52,7 +57,13 @@ fn browse(edit app: App) {
   edit_rows(edit app)
   if ui.is_pressed(:char('u'), help: "undo") { app.undo() }
   if ui.is_pressed(:char('r')) { app.redo() }
-  if ui.is_pressed(:char('q'), help: "quit") { ui.quit() }
+  if ui.is_pressed(:char('s'), help: "save") { app.request = :save }
+  if ui.is_pressed(:char('S')) { app.request = :overwrite }
+  if ui.is_pressed(:char('q'), help: "quit") {
+    if app.has_changes() { app.mode = :confirming_quit } else { ui.quit() }
+  }
+
+  if app.has_changes() and ui.is_pressed(:char('c'), mods: :ctrl) { app.mode = :confirming_quit }
   ui.row(padding: (1, 0), () => ui.key_help())
 }
 
@@ -78,6 +89,20 @@ fn prompt(edit app: App, field: Field) {
   })
 
   if ui.is_pressed(:escape) { app.mode = :browsing }
+}
+
+fn quit_dialog(edit app: App) {
+  ui.label("")
+  ui.dialog("quit", "Save the changes?", () => {
+    if ui.is_pressed(:char('y'), help: "save and quit") {
+      app.mode = :browsing
+      app.request = :save_and_quit
+    }
+
+    if ui.is_pressed(:char('n'), help: "discard") { ui.quit() }
+    if ui.is_pressed(:escape, help: "go back") { app.mode = :browsing }
+    ui.key_help()
+  })
 }
 
 fn verdict(app: App) {

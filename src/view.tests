@@ -10,7 +10,7 @@ const back_tab = "\x1b[Z"
 fn press(edit app: App, keys: Str, size: (Int, Int) = (80, 24)) -> tui.Frame {
   var session = ui.Session.new(size)
   session.send_keys(keys, uses_alt: false)
-  session.render((edit provider) => with ui.View = edit provider { show(edit app) })
+  session.render((edit provider) => with ui.View = edit provider { show(edit app, "t.json") })
 }
 
 fn frame_after(keys: Str, start: Plan = plan.example()) -> tui.Frame {
@@ -128,13 +128,17 @@ test "no keys break the screen, and undo always leads back" (
   rows: u8,
 ) {
   var app = App.new(plan.example()), session = ui.Session.new((Int(columns), Int(rows)))
-  _ = session.render((edit provider) => with ui.View = edit provider { show(edit app) })
+  _ = session.render((edit provider) => with ui.View = edit provider { show(edit app, "t.json") })
   for choice in choices.first_items(60) {
     events = session.active_events()
     session.send_event(events[choice % events.size])
-    _ = session.render((edit provider) => with ui.View = edit provider { show(edit app) })
+    _ = session.render((edit provider) => with ui.View = edit provider { show(edit app, "t.json") })
   }
 
   for _ in choices.first_items(60) { app.undo() }
   expect app.review.plan == plan.example()
+}
+
+test "Escape goes back from the question about saving" {
+  expect screen_after("dq\x1b") == screen_after("d")
 }

@@ -1,0 +1,34 @@
+// Reads and writes the engineer's files.
+import io
+import ./document
+import ./plan { Plan }
+
+pub data ChangedElsewhere {}
+
+// The table's file. It remembers what the file held, so that a save can tell if someone else has
+// changed it since.
+pub type TableFile { last_seen: Frozen<List<u8>>? }
+
+// The plan is none if there's no such file yet.
+pub fn open(path: Path) -> (TableFile, Plan?) {
+  bytes = io.read(path) catch io.Error { reason: :missing, .. } {
+    return (TableFile { last_seen: none }, none)
+  }
+
+  (TableFile { last_seen: Frozen.of(bytes) }, document.decode(bytes))
+}
+
+pub fn TableFile.save(edit self, path: Path, plan: Plan, overwrites: Bool) {
+  bytes = document.encode(plan).into_bytes()
+  io.update(path, wait: 2s, found => {
+    if found is some(current) and current != bytes and not @has_seen(current) and not overwrites {
+      fail ChangedElsewhere {}
+    }
+
+    bytes
+  })
+
+  @last_seen = Frozen.of(bytes)
+}
+
+fn TableFile.has_seen(self, bytes: [u8]) -> Bool { @last_seen is some(seen) and seen[..] == bytes }
