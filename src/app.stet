@@ -9,7 +9,7 @@ import ./sheets { Sheet }
 pub type Mode = browsing | typing(Field) | confirming_quit
 
 // Work on files, which the view asks main to do.
-pub type Request = save | overwrite | save_and_quit
+pub type Request = save | overwrite | save_and_quit | export
 
 // A line for the user, which stays until the next key.
 pub data Notice { text: Text, is_error: Bool = false }

@@ -21,6 +21,7 @@ pub table Refusal | message: Str {
   many_stations   | "More than one station's name begins like that."
   name_taken      | "Another station has that name."
   unreadable_name | "A name needs something visible, and no control characters."
+  formula_name    | "A name can't begin with =, +, - or @, which spreadsheets take for a formula."
 }
 
 pub fn Field.label(self, plan: Plan) -> Text {
@@ -69,6 +70,7 @@ pub fn Field.enter(self, edit plan: Plan, typed: Str) {
 pub fn check_name(plan: Plan, name: Str, chamber: Size) {
   key = unicode.name_key(name)
   if key.is_blank() or name.chars.any(c => c.is_unsafe_to_print()) { fail Refusal.unreadable_name }
+  if key[0] is '=' | '+' | '-' | '@' { fail Refusal.formula_name }
   for station in plan.stations() {
     if station != :chamber(chamber) and unicode.name_key(plan.name_of(station)) == key {
       fail Refusal.name_taken

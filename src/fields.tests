@@ -54,6 +54,7 @@ test "a station is chosen by the beginning of its name" {
 test "names have to be visible and distinct" {
   expect after(:name(0), each("rinse", "OUT", "In")) fails :name_taken
   expect after(:name(0), each(" ", "\u{200b}", "a\x1b[2J")) fails :unreadable_name
+  expect after(:name(0), each("=A1", "+1", "-1", "@a")) fails :formula_name
   expect after(:name(0), "ETCH").chambers[0].name == "ETCH"
 }
 

@@ -1,4 +1,4 @@
-// wafer [FILE]
+// wafer [FILE] [--export CSV]
 //
 // Shows a wafer robot's move table on the terminal, and keeps it in FILE.
 import cli
@@ -8,16 +8,18 @@ import terminal
 import extra/term_ui as ui
 import ./app { App, Request }
 import ./document
+import ./export { NotSafe }
 import ./plan
-import ./storage { ChangedElsewhere, TableFile }
+import ./storage { ChangedElsewhere, TableFile, WouldReplaceTable }
 import ./view
 
 // Works out the cycle of a wafer robot's repeating moves.
 data Options {
-  file: cli.File?,  // the table, moves.json by default. A new one starts as an example
+  file: cli.File?,    // the table, moves.json by default. A new one starts as an example
+  export: cli.File?,  // where x exports to, NAME.cycle.csv in the working folder by default
 }
 
-Options is cli.Cli { file as "FILE" }
+Options is cli.Cli { file as "FILE", export as "--export CSV" }
 
 type State { app: App, file: TableFile }
 
@@ -54,20 +56,33 @@ fn save(edit state: State, path: Path, overwrites: Bool) -> Bool {
   true
 }
 
-fn serve(edit state: State, request: Request, path: Path) {
+fn export_sequence(edit app: App, path: Path, target: Path) {
+  storage.export_to(target, path, app.review.plan) catch e {
+    return app.refuse(match e {
+      NotSafe(_) => "Not exported: mend the problem at the top first."
+      WouldReplaceTable(_) => "Not exported: that would replace the table's own file."
+      io.Error(reason) => "Not exported: {reason}"
+    })
+  }
+
+  app.tell("Exported {target.display()}.")
+}
+
+fn serve(edit state: State, request: Request, path: Path, target: Path) {
   match request {
     :save => _ = save(edit state, path, false)
     :overwrite => _ = save(edit state, path, true)
     :save_and_quit => if save(edit state, path, false) { ui.quit() }
+    :export => export_sequence(edit state.app, path, target)
   }
 }
 
 // Takes over the terminal, runs the view until it ends, and then puts the terminal back.
-fn run_on_screen(edit state: State, path: Path) -> ui.Ending {
+fn run_on_screen(edit state: State, path: Path, target: Path) -> ui.Ending {
   (ending, received) = terminal.full_screen(time_to_stop, screen => with ScreenIo = screen.io() {
     ui.run(edit state, screen_options, (edit draft, edit provider) => with ui.View = edit provider {
       view.show(edit draft.app, path.display())
-      if draft.app.request.take() is some(request) { serve(edit draft, request, path) }
+      if draft.app.request.take() is some(request) { serve(edit draft, request, path, target) }
     })
   })
 
@@ -79,6 +94,12 @@ fn run_on_screen(edit state: State, path: Path) -> ui.Ending {
 fn main() -> u8 {
   options = cli.read<Options>("wafer") catch e { return cli.report(e) }
   path: Path = if options.file is some(file) { file.path() } else { "moves.json" }
+  target: Path = if options.export is some(file) {
+    file.path()
+  } else {
+    "./{storage.stem(path)}.cycle.csv"
+  }
+
   var state = load(path) catch e {
     return match e {
       io.Error(reason) => io.report(1, "wafer: {reason}")
@@ -87,7 +108,7 @@ fn main() -> u8 {
     }
   }
 
-  ending = run_on_screen(edit state, path) catch e {
+  ending = run_on_screen(edit state, path, target) catch e {
     return io.report(1, "wafer: can't use the terminal: {e}")
   }
 

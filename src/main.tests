@@ -85,6 +85,26 @@ test "a save that fails doesn't quit" with scenarios {
   })
 }
 
+test "x exports the sequence, and leaves it alone once a wafer overstays" with scenarios {
+  scenarios.run(main, autostart: false, () => {
+    app = start("t.json")
+    press(app, "x", "Exported ./t.cycle.csv")
+    expected = export.sequence(plan.example())
+    expect read_file("t.cycle.csv") == expected
+    press(app, "\tjll1s\rx", "Not exported: mend the problem")
+    expect read_file("t.cycle.csv") == expected and exit_code(app, "qn") == 0
+  })
+}
+
+test "an export never replaces the table" with scenarios {
+  scenarios.run(main, autostart: false, () => {
+    app = start("t.json --export ./t.json")
+    press(app, "s", "Saved")
+    press(app, "x", "would replace the table")
+    expect etch_time("t.json") == 60_000 and exit_code(app, "q") == 0
+  })
+}
+
 test "a file that isn't a table is left alone" with scenarios {
   scenarios.run(main, autostart: false, () => {
     write_file("t.json", "shopping list")

@@ -1,9 +1,11 @@
 // Reads and writes the engineer's files.
 import io
 import ./document
+import ./export
 import ./plan { Plan }
 
 pub data ChangedElsewhere {}
+pub data WouldReplaceTable {}
 
 // The table's file. It remembers what the file held, so that a save can tell if someone else has
 // changed it since.
@@ -32,3 +34,18 @@ pub fn TableFile.save(edit self, path: Path, plan: Plan, overwrites: Bool) {
 }
 
 fn TableFile.has_seen(self, bytes: [u8]) -> Bool { @last_seen is some(seen) and seen[..] == bytes }
+
+// The table's name without its folder or its .json, for naming the files that go with it.
+pub fn stem(table: Path) -> Text {
+  name = table.display().split('/').last() else panic("a split has at least one part")
+  name.trim_suffix(".json")
+}
+
+pub fn export_to(target: Path, table: Path, plan: Plan) {
+  text = export.sequence(plan)
+  if target.display() == table.display() or io.is_same_file(target, table) {
+    fail WouldReplaceTable {}
+  }
+
+  io.save(target, text)
+}

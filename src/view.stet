@@ -58,6 +58,7 @@ fn browse(edit app: App) {
   if ui.is_pressed(:char('u'), help: "undo") { app.undo() }
   if ui.is_pressed(:char('r')) { app.redo() }
   if ui.is_pressed(:char('s'), help: "save") { app.request = :save }
+  if ui.is_pressed(:char('x'), help: "export") { app.request = :export }
   if ui.is_pressed(:char('S')) { app.request = :overwrite }
   if ui.is_pressed(:char('q'), help: "quit") {
     if app.has_changes() { app.mode = :confirming_quit } else { ui.quit() }
