@@ -91,6 +91,16 @@ fn run_on_screen(edit state: State, path: Path, target: Path) -> ui.Ending {
   ending
 }
 
+fn keep_changes(app: App, path: Path) {
+  if not app.has_changes() { return }
+  kept = storage.rescue(path, app.review.plan) catch e {
+    Console.print(document.encode(app.review.plan))
+    return Log.line("wafer: the changes couldn't be saved, so they're printed: {e}")
+  }
+
+  Log.line("wafer: the unsaved changes are in {kept}")
+}
+
 fn main() -> u8 {
   options = cli.read<Options>("wafer") catch e { return cli.report(e) }
   path: Path = if options.file is some(file) { file.path() } else { "moves.json" }
@@ -109,11 +119,15 @@ fn main() -> u8 {
   }
 
   ending = run_on_screen(edit state, path, target) catch e {
+    keep_changes(state.app, path)
     return io.report(1, "wafer: can't use the terminal: {e}")
   }
 
   match ending {
     :quit => 0
-    :interrupted => 130  // as a shell reports Ctrl-C
+    :interrupted => {
+      keep_changes(state.app, path)
+      130  // as a shell reports Ctrl-C
+    }
   }
 }

@@ -1,4 +1,5 @@
 // These tests run the real main on a simulated machine.
+import sim
 import sockets { FakeSignals }
 import system { FakeDisk, FakeEnv, FakeLog, FakeStdin, FakeStdout }
 import unix { FakeTerminal }
@@ -103,6 +104,43 @@ test "an export never replaces the table" with scenarios {
     press(app, "x", "would replace the table")
     expect etch_time("t.json") == 60_000 and exit_code(app, "q") == 0
   })
+}
+
+test "changes survive a signal, in a file of their own" with scenarios {
+  scenarios.run(main, autostart: false, () => {
+    write_file("t.unsaved-1.json", "from an earlier run")
+    app = start("t.json")
+    press(app, "\tll7\r", "(changed)")
+    app.signal(each(:term, :hup))
+    _ = app.wait_for_exit(10s)
+    expect etch_time("t.unsaved-2.json") == 7 and read_file("t.json") is none
+    expect read_file("t.unsaved-1.json") == "from an earlier run"
+  })
+}
+
+test "changes that can't be saved at an interruption are printed" with scenarios {
+  scenarios.run(main, autostart: false, () => {
+    app = start("t.json")
+    scenarios.main_host().edit_disk(disk => disk.free_bytes = 0)
+    expect exit_code(app, "\tll7\r\x03\x03") == 130
+    expect app.terminal_output().contains(`"process_ms": 7,`)
+  })
+}
+
+test "a kill, a power cut or a failing disk during a save leaves the old table or the new" {
+  (before, after) = (plan.example(), plan.Plan { ..plan.example(), pick: 7 })
+  var disk = FakeDisk.new()
+  disk.files["t.json"] = document.encode(before).into_bytes()
+  with Fs, Disk, FileInfo, FileControl = edit disk {
+    simulate(() => sim.with_crashes(() => {
+      var file = storage.open("t.json").0 catch _ { return }
+      file.save("t.json", after, false) catch _ {}
+    }))
+
+    Disk.restart(Sim.below(9))
+    found = document.decode(Fs.files["t.json"])
+    expect found == before or found == after
+  }
 }
 
 test "a file that isn't a table is left alone" with scenarios {

@@ -49,3 +49,17 @@ pub fn export_to(target: Path, table: Path, plan: Plan) {
 
   io.save(target, text)
 }
+
+// Saves a plan that there was no chance to ask about, under a name that's free. Returns that name.
+pub fn rescue(table: Path, plan: Plan) -> Path {
+  var number = 1
+  loop {
+    path: Path = "./{stem(table)}.unsaved-{number}.json"
+    io.save_new(path, document.encode(plan)) catch io.Error { reason: :exists, .. } {
+      number += 1
+      continue
+    }
+
+    return path
+  }
+}
