@@ -36,6 +36,7 @@ const chamber_columns: List<Column> = [
   Column { title: "Process", is_number: true },
   Column { title: "Max wait", is_number: true },
   Column { title: "Waited", is_number: true },
+  Column { title: "One cycle" },
 ]
 
 // In the moves, row 0 is the start of the cycle, so a move's row is its number.
@@ -128,19 +129,47 @@ fn timing_cell(plan: Plan, times: Timetable, row: Size, column: Size) -> Cell {
   }
 }
 
+table Progress | mark: Str | bar: Str | style: Style {
+  processing   | ""        | "█"      | Style {}
+  finished     | "*"       | "░"      | Style { color: :yellow }
+  overdue      | "!"       | "!"      | alarm
+}
+
+// How far along the wafer is that a chamber holds after so many moves.
+fn progress(plan: Plan, times: Timetable, chamber: Size, moves_made: Size, now: Int) -> Progress {
+  waited = now - report.ready_time(plan, times, chamber, moves_made)
+  if waited < 0 { return :processing }
+  if plan.chambers[chamber].max_wait is some(limit) and waited > limit {
+    :overdue
+  } else {
+    :finished
+  }
+}
+
 fn holding_cell(review: Review, moves_made: Size, chamber: Size) -> Cell {
   held = review.route.holdings.get(moves_made) else return Cell {}
   wafer = held[chamber] else return Cell { text: "·", style: muted }
   :timed(times) = review.outcome else return Cell { text: "W{wafer}" }
   now = if moves_made == 0 { 0 } else { times.rows[moves_made - 1].done }
-  waited = now - report.ready_time(review.plan, times, chamber, moves_made)
-  if waited < 0 {
-    Cell { text: "W{wafer}" }
-  } else if review.plan.chambers[chamber].max_wait is some(limit) and waited > limit {
-    Cell { text: "W{wafer}!", style: alarm }
-  } else {
-    Cell { text: "W{wafer}*", style: Style { color: :yellow } }
+  state = progress(review.plan, times, chamber, moves_made, now)
+  Cell { text: "W{wafer}{state.mark}", style: state.style }
+}
+
+const timeline_slots = 28
+
+// Draws what a chamber is doing at evenly spaced moments of one cycle.
+fn timeline(review: Review, chamber: Size) -> Text {
+  :timed(times) = review.outcome else return ""
+  var bar = ""
+  for slot in 0..timeline_slots {
+    now = times.cycle * (2 * slot + 1) / (2 * timeline_slots)
+    row = times.rows.partition_point(timing => timing.done <= now)
+    is_picked = review.plan.moves[row].from == :chamber(chamber) and now >= times.rows[row].pick
+    is_empty = is_picked or review.route.holdings[row][chamber] is none
+    bar += if is_empty { "·" } else { progress(review.plan, times, chamber, row, now).bar }
   }
+
+  bar
 }
 
 fn chamber_cell(review: Review, row: Size, column: Size) -> Cell {
@@ -154,12 +183,13 @@ fn chamber_cell(review: Review, row: Size, column: Size) -> Cell {
     } else {
       Cell { text: "none", style: entered }
     }
-    else => {
+    4 => {
       :timed(times) = review.outcome else return Cell {}
       wait = report.longest_wait(review.plan, times, row)
         else return Cell { text: "unused", style: muted }
       wait_cell(wait, chamber.max_wait is some(limit) and wait > limit)
     }
+    else => Cell { text: timeline(review, row) }
   }
 }
 

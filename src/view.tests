@@ -142,3 +142,9 @@ test "no keys break the screen, and undo always leads back" (
 test "Escape goes back from the question about saving" {
   expect screen_after("dq\x1b") == screen_after("d")
 }
+
+test "a chamber's timeline shows processing, waiting, overstaying and standing empty" {
+  // The cycle is 84 ms, so each mark is 3 ms. A is loaded at 84 and picked at 42.
+  screen = screen_after("", plan_of("Bo AB iA", [(1, 12, 9), (2, 0, none)], travel: 14))
+  expect screen.contains("A 1 12 9 ! 30 ████░░░!!!!!!!··············")
+}
