@@ -7,6 +7,25 @@ import ./sheets { Sheet, alarm }
 
 const page_rows = 10
 
+const help = """
+  Arrows, h j k l  go to a cell (also Home, End, Page Up and Page Down)
+  Tab, Shift-Tab   go to another sheet
+  Enter, a digit   type a name or a time, such as 1500 or 1.5s
+  Space            choose the next station for From or To
+  a, d             add or delete a move or a chamber
+  K, J             shift a move up or down
+  f                copy a travel time to every blank (?)
+  u, r             undo, redo
+  s, x, q          save, export the sequence, quit
+
+  After each move, a chamber's column shows what it holds:
+  W2 █  a wafer in process     W2! !  one that's waited too long
+  W2* ░ one that's finished    ·      nothing
+
+  The arm waits for a chamber's process to end, or it holds back
+  so that the wafer it will load keeps that chamber's limit.
+  """
+
 pub fn show(edit app: App, file_name: Str) {
   ui.label(
     " Wafer moves · {file_name}{if app.has_changes() { " (changed)" } else { "" }}",
@@ -31,6 +50,7 @@ pub fn show(edit app: App, file_name: Str) {
     :browsing => browse(edit app)
     :typing(field) => prompt(edit app, field)
     :confirming_quit => quit_dialog(edit app)
+    :reading_help => help_dialog(edit app)
   }
 }
 
@@ -55,11 +75,12 @@ fn browse(edit app: App) {
   }
 
   edit_rows(edit app)
-  if ui.is_pressed(:char('u'), help: "undo") { app.undo() }
+  if ui.is_pressed(:char('u')) { app.undo() }
   if ui.is_pressed(:char('r')) { app.redo() }
   if ui.is_pressed(:char('s'), help: "save") { app.request = :save }
   if ui.is_pressed(:char('x'), help: "export") { app.request = :export }
   if ui.is_pressed(:char('S')) { app.request = :overwrite }
+  if ui.is_pressed(:char('?'), help: "help") { app.mode = :reading_help }
   if ui.is_pressed(:char('q'), help: "quit") {
     if app.has_changes() { app.mode = :confirming_quit } else { ui.quit() }
   }
@@ -90,6 +111,16 @@ fn prompt(edit app: App, field: Field) {
   })
 
   if ui.is_pressed(:escape) { app.mode = :browsing }
+}
+
+fn help_dialog(edit app: App) {
+  ui.label("")
+  ui.dialog("help", "Help (Esc closes it)", width: :fixed(74), () => {
+    for line in help.lines() { ui.label(" {line}") }
+    if ui.is_pressed(:escape) or ui.is_pressed(:char('?')) or ui.is_pressed(:char('q')) {
+      app.mode = :browsing
+    }
+  })
 }
 
 fn quit_dialog(edit app: App) {

@@ -148,3 +148,8 @@ test "a chamber's timeline shows processing, waiting, overstaying and standing e
   screen = screen_after("", plan_of("Bo AB iA", [(1, 12, 9), (2, 0, none)], travel: 14))
   expect screen.contains("A 1 12 9 ! 30 ████░░░!!!!!!!··············")
 }
+
+test "? opens the help, and closes it" {
+  expect screen_after("?").contains("shift a move up or down")
+  expect screen_after(each("??", "?\x1b")) == screen_after("")
+}
