@@ -28,7 +28,11 @@ fn main() {
   :started(child) = exec.start(program, options) else panic("it didn't start")
   terminal = Exec.stream(child, :input) else panic("it has no terminal")
   var screen = tui.Pane.new(80, 24, 0)
-  wait_for(terminal, edit screen, "Etch")
+  wait_for(terminal, edit screen, "Cycle 69,000 ms")
+  terminal.add("\tll71s\r".bytes)
+  wait_for(terminal, edit screen, "Cycle 80,000 ms")
+  terminal.add("s".bytes)
+  wait_for(terminal, edit screen, "Saved moves.json")
   terminal.add("q".bytes)
 
   // Read to the end, since it can't end while the terminal's buffer is full.
