@@ -1,5 +1,6 @@
 // Follows the wafers through one cycle, without regard to time.
 import ./plan { Move, Plan, Station }
+import ./rules { can_start_with, is_next_step, is_valid_cycle, wafers_in }
 
 // The first thing that makes a cycle impossible. A row is a position in the plan's moves.
 pub type Fault =
@@ -28,14 +29,39 @@ pub fn step_of(plan: Plan, station: Station) -> Int {
   }
 }
 
+spec fn count(wafer: Int?) -> Int {
+  if wafer is none { 0 } else { 1 }
+}
+
 // A chamber has to start full if the first move that uses it picks from it, and else empty.
-fn starts_full(moves: [Move], station: Station) -> Bool {
-  first = moves.first_where(move => move.from == station or move.to == station) else return false
-  first.from == station
+fn starts_full(moves: [Move], chamber: Size) -> Bool {
+  // No other start would do better.
+  claim if (every move in moves { move.from != move.to })
+      and (can_start_with(chamber, 0, moves) or can_start_with(chamber, 1, moves)) {
+    can_start_with(chamber, if result { 1 } else { 0 }, moves)
+  }
+
+  station = Station.chamber(chamber)
+  first = moves.find_where(move => move.from == station or move.to == station) else return false
+
+  prove if moves[first].from != moves[first].to {
+    wafers_in(chamber, 0, moves[..first + 1]) == if moves[first].from == station { -1 } else { 1 }
+  }
+
+  moves[first].from == station
 }
 
 fn starting_holdings(plan: Plan) -> Holdings {
-  full = List.filled_by(plan.chambers.size, index => starts_full(plan.moves, :chamber(index)))
+  claim result.size == plan.chambers.size
+  claim if is_valid_cycle(plan) {
+    every chamber, wafer in result { can_start_with(chamber, count(wafer), plan.moves) }
+  }
+
+  prove if is_valid_cycle(plan) {
+    every move in plan.moves { move.from != move.to }
+  }
+
+  full = List.filled_by(plan.chambers.size, index => starts_full(plan.moves, index))
   List.filled_by(full.size, index => if full[index] { seniority(plan, full, index) } else { none })
 }
 
@@ -53,6 +79,11 @@ fn seniority(plan: Plan, full: [Bool], index: Size) -> Int {
 }
 
 fn refusal(plan: Plan, held: Holdings, row: Size) -> Fault? {
+  claim (result is none)
+    == (is_next_step(plan, plan.moves[row])
+      and not (plan.moves[row].from is :chamber(source) and held[source] is none)
+      and not (plan.moves[row].to is :chamber(target) and held[target] is not none))
+
   move = plan.moves[row]
   if step_of(plan, move.to) != step_of(plan, move.from) + 1 { return :wrong_step(row) }
   if move.from is :chamber(source) and held[source] is none { return :source_empty(row) }
@@ -60,7 +91,35 @@ fn refusal(plan: Plan, held: Holdings, row: Size) -> Fault? {
   none
 }
 
+spec fn shows(plan: Plan, start: [Int?], made: Int, held: [Int?]) -> Bool {
+  0 <= made <= plan.moves.size
+    and held.size == plan.chambers.size
+    and start.size == held.size
+    and every chamber in 0..plan.chambers.size {
+      count(held[chamber]) == wafers_in(chamber, count(start[chamber]), plan.moves[..made])
+    }
+}
+
+proof fn one_more(moves: [Move], row: Size) {
+  require row < moves.size
+  claim every chamber: Size {
+    every start in 0..=1 {
+      wafers_in(chamber, start, moves[..row + 1])
+        == wafers_in(chamber, start, moves[..row])
+          + (if moves[row].to == :chamber(chamber) { 1 } else { 0 })
+          - (if moves[row].from == :chamber(chamber) { 1 } else { 0 })
+    }
+  }
+}
+
 pub fn follow(plan: Plan) -> Route {
+  claim (result.fault is none) == is_valid_cycle(plan)
+  claim if result.fault is none { result.holdings.size == plan.moves.size + 1 }
+
+  // Each chamber is shown as full just when the moves so far have left a wafer in it.
+  claim 1 <= result.holdings.size <= plan.moves.size + 1
+  claim every made, held in result.holdings { shows(plan, result.holdings[0], made, held) }
+
   start = starting_holdings(plan)
   var holdings: List<Holdings> = [start]
   var held = start
@@ -68,6 +127,12 @@ pub fn follow(plan: Plan) -> Route {
   if plan.moves.is_empty() { return Route { holdings, fault: :no_moves } }
 
   for row, move in plan.moves {
+    invariant holdings.size == row + 1 and holdings[0] == start and holdings[row] == held
+    invariant shows(plan, start, row, held)
+    invariant every made, earlier in holdings { shows(plan, start, made, earlier) }
+    invariant every made in 0..row { is_next_step(plan, plan.moves[made]) }
+
+    proof one_more(plan.moves, row)
     if refusal(plan, held, row) is some(fault) { return Route { holdings, fault } }
     if move.from == :input { newest += 1 }
     carried = if move.from is :chamber(source) { held[source].take() } else { newest }
