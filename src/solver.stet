@@ -19,30 +19,70 @@ pub data Solution {
   critical: List<Constraint>,
 }
 
+pub spec fn Constraint.is_met(self, times: [Int], period: Int) -> Bool {
+  @from < times.size and @to < times.size and times[@to] + @laps * period >= times[@from] + @gap
+}
+
+pub spec fn are_met(constraints: [Constraint], times: [Int], period: Int) -> Bool {
+  every constraint in constraints { constraint.is_met(times, period) }
+}
+
 fn Constraint.earliest(self, times: [Int], period: Int) -> Int {
   times[@from] + @gap - @laps * period
 }
 
 // Returns none if no period will do.
 pub fn solve(events: Size, constraints: [Constraint]) -> Solution? {
+  claim if result is some(found) {
+    found.period >= 0
+      and found.times.size == events
+      and are_met(constraints, found.times, found.period)
+  }
+
+  // If any timing works, one is found, and its period is no longer.
+  claim every other: Solution {
+    if other.period >= 0 and are_met(constraints, other.times, other.period) {
+      result is some(found) and found.period <= other.period
+    }
+  }
+
   var period = 0, critical = List<Constraint>()
   loop {
+    invariant every other: Solution {
+      if other.period >= 0 and are_met(constraints, other.times, other.period) {
+        period <= other.period
+      }
+    }
+
     // Timing everything from an event on the critical loop, which gets a head start of one period,
     // means that each other event is late only because some constraint holds it back.
     var times = List.filled(events, 0)
-    if critical.first() is some(anchor) { times[anchor.from] = period }
+    if critical.first() is some(anchor) { times[anchor.to] = period }
 
     too_long = settle(constraints, period, edit times)
       else return Solution { period, times, critical }
-    laps = too_long.sum(link => Int(link.laps))
+    (gap, laps) = (too_long.sum(link => link.gap), too_long.sum(link => Int(link.laps)))
+    if gap <= laps * period { panic("a loop of pushes never fits") }
+    prove every other: Solution {
+      if are_met(constraints, other.times, other.period) { gap <= laps * other.period }
+    } by {
+      chain_adds_up(too_long, other.times, other.period)
+    }
+
     if laps <= 0 { return none }
-    period = too_long.sum(link => link.gap).ceil_div(laps)
+    period = gap.ceil_div(laps)
     critical = too_long
   }
 }
 
 // Pushes events later until every constraint holds, or else returns a loop that doesn't fit.
 fn settle(constraints: [Constraint], period: Int, edit times: List<Int>) -> List<Constraint>? {
+  claim times.size == (old times).size
+  claim if result is none { are_met(constraints, times, period) }
+  claim if result is some(links) {
+    is_loop(links) and every link in links { constraints.has(link) }
+  }
+
   var pushed_by: List<Constraint?> = List.filled(times.size, none)
   loop {
     var last_pushed: Size? = none
@@ -61,8 +101,19 @@ fn settle(constraints: [Constraint], period: Int, edit times: List<Int>) -> List
 
 // Follows the pushes back from an event. If they go round in a loop, that loop can't fit.
 fn loop_behind(event: Size, pushed_by: [Constraint?]) -> List<Constraint>? {
+  proved require every to, push in pushed_by {
+    if push is some(link) { link.to == to }
+  }
+
+  claim if result is some(links) {
+    is_loop(links)
+      and every link in links { link.to < pushed_by.size and pushed_by[link.to] == link }
+  }
+
   var at = event, is_seen = List.filled(pushed_by.size, false), trail = List<Constraint>()
   while not is_seen[at] {
+    invariant is_chain(trail) and if trail.size > 0 { trail[trail.size - 1].from == at }
+
     is_seen[at] = true
     link = try pushed_by[at]
     trail.push(link)
@@ -70,5 +121,22 @@ fn loop_behind(event: Size, pushed_by: [Constraint?]) -> List<Constraint>? {
   }
 
   entry = trail.find_where(link => link.to == at) else panic("a seen event is on the trail")
-  trail[entry..].reversed()
+  trail[entry..]
+}
+
+// Each link ends at the event where the one before it begins.
+spec fn is_chain(links: [Constraint]) -> Bool {
+  every i in 1..links.size { links[i].to == links[i - 1].from }
+}
+
+spec fn is_loop(links: [Constraint]) -> Bool {
+  links.size > 0 and is_chain(links) and links[0].to == links[links.size - 1].from
+}
+
+proof fn chain_adds_up(links: [Constraint], times: [Int], period: Int) {
+  require links.size > 0, is_chain(links), are_met(links, times, period)
+  claim times[links[0].to] + links.sum(link => Int(link.laps)) * period
+    >= times[links[links.size - 1].from] + links.sum(link => link.gap)
+
+  if links.size > 1 { chain_adds_up(links[..links.size - 1], times, period) }
 }
