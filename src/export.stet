@@ -3,6 +3,7 @@ import csv
 import ./plan { Plan }
 import ./report
 import ./route { Holdings }
+import ./rules
 import ./timetable { Timetable }
 
 // The cycle is invalid, or a wafer overstays.
@@ -19,6 +20,11 @@ pub fn sequence(plan: Plan) -> Text {
 }
 
 fn write(plan: Plan, times: Timetable) -> Text {
+  // Only a sequence that's safe to run is ever written.
+  proved require rules.is_valid_cycle(plan)
+  proved require rules.can_run(plan, times.picks(), times.cycle)
+  proved require rules.keeps_limits(plan, times.picks(), times.cycle)
+
   var writer = csv.Writer.for_programs(',', line_ending: :lf)
   chamber_titles =
     plan.chambers.flat_map(chamber => ["{chamber.name} holds", "{chamber.name} ready_ms"])

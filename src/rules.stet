@@ -1,6 +1,6 @@
 // The rules of SPEC.md, for claims. They're written apart from the code that they judge, and call
 // none of it.
-import ./plan { Move, Plan, Station }
+import ./plan { Chamber, Move, Plan, Station }
 
 pub spec fn is_next_step(plan: Plan, move: Move) -> Bool {
   match (move.from, move.to) {
@@ -35,4 +35,85 @@ pub spec fn is_valid_cycle(plan: Plan) -> Bool {
     and every chamber in 0..plan.chambers.size {
       can_start_with(chamber, 0, plan.moves) or can_start_with(chamber, 1, plan.moves)
     }
+}
+
+// A timing is a cycle time, and the moment at which each move's pick begins.
+
+// A time has been entered for each trip that this move needs.
+pub spec fn has_trips(plan: Plan, row: Int) -> Bool {
+  if not 0 <= row < plan.moves.size { return false }
+  move = plan.moves[row]
+  previous = plan.moves[if row == 0 { plan.moves.size - 1 } else { row - 1 }]
+  (previous.to == move.from or plan.travel.has((previous.to, move.from)))
+    and (move.from == move.to or plan.travel.has((move.from, move.to)))
+}
+
+pub spec fn trip_time(plan: Plan, from: Station, to: Station) -> Int {
+  if from != to and plan.travel.get((from, to)) is some(time) { time } else { 0 }
+}
+
+// When a move's wafer has been put down.
+pub spec fn placed_at(plan: Plan, picks: [Int], row: Int) -> Int {
+  if not (0 <= row < plan.moves.size and row < picks.size) { return 0 }
+  picks[row] + plan.pick + trip_time(plan, plan.moves[row].from, plan.moves[row].to) + plan.place
+}
+
+// When the arm reaches a move's pickup. For the first move, it comes from the cycle before.
+pub spec fn arrives_at(plan: Plan, picks: [Int], cycle: Int, row: Int) -> Int {
+  if not 0 <= row < plan.moves.size { return 0 }
+  last = plan.moves.size - 1
+  if row == 0 {
+    placed_at(plan, picks, last) - cycle + trip_time(plan, plan.moves[last].to, plan.moves[0].from)
+  } else {
+    placed_at(plan, picks, row - 1) + trip_time(plan, plan.moves[row - 1].to, plan.moves[row].from)
+  }
+}
+
+// Move `unload` takes out the wafer that move `load` put into a chamber. If `load` isn't the
+// earlier of the two, that was in the cycle before.
+pub spec fn is_stay(moves: [Move], load: Int, unload: Int) -> Bool {
+  0 <= load < moves.size
+    and 0 <= unload < moves.size
+    and moves[unload].from is :chamber(_)
+    and moves[load].to == moves[unload].from
+    and every row in 0..moves.size {
+      is_between = if load < unload { load < row < unload } else { load < row or row < unload }
+      not is_between or moves[row].to != moves[load].to
+    }
+}
+
+pub spec fn source(plan: Plan, row: Int) -> Chamber? {
+  if 0 <= row < plan.moves.size and plan.moves[row].from is :chamber(index) {
+    plan.chambers.get(index)
+  } else {
+    none
+  }
+}
+
+// How long a stay's wafer has been finished when it's picked. Below 0, it isn't finished.
+pub spec fn waited(plan: Plan, picks: [Int], cycle: Int, load: Int, unload: Int) -> Int {
+  if not 0 <= unload < picks.size { return 0 }
+  loaded = placed_at(plan, picks, load) - if load < unload { 0 } else { cycle }
+  picks[unload] - loaded - if source(plan, unload) is some(chamber) { chamber.process } else { 0 }
+}
+
+// The arm has time for each move, and no wafer leaves before its processing ends.
+pub spec fn can_run(plan: Plan, picks: [Int], cycle: Int) -> Bool {
+  picks.size == plan.moves.size
+    and (every row in 0..picks.size { picks[row] >= arrives_at(plan, picks, cycle, row) })
+    and every unload in 0..picks.size {
+      every load in 0..picks.size {
+        if is_stay(plan.moves, load, unload) { waited(plan, picks, cycle, load, unload) >= 0 }
+      }
+    }
+}
+
+pub spec fn keeps_limits(plan: Plan, picks: [Int], cycle: Int) -> Bool {
+  every unload in 0..picks.size {
+    every load in 0..picks.size {
+      if is_stay(plan.moves, load, unload) and source(plan, unload)?.max_wait is some(limit) {
+        waited(plan, picks, cycle, load, unload) <= limit
+      }
+    }
+  }
 }

@@ -4,7 +4,12 @@
 // carries it and places it. Times count from the end of the previous cycle's last move.
 import ./plan { Move, Plan, Station }
 import ./route
-import ./solver { Constraint, Origin, Solution }
+import ./rules {
+  arrives_at, can_run, has_trips, is_stay, keeps_limits, placed_at, source, trip_time, waited,
+}
+import ./solver { Constraint, Origin, Solution, are_met }
+
+part proofs/timetable
 
 // Why a plan has no timetable.
 pub type Obstacle = route(route.Fault) | no_travel(from: Station, to: Station) | takes_no_time
@@ -37,23 +42,98 @@ data Stay { chamber: Size, loaded_by: Size, process: Int, max_wait: Int? }
 // The longest that the timing may leave a finished wafer in each chamber.
 type Limits = List<Int?>
 
-pub fn of(plan: Plan) -> Timetable {
-  if route.follow(plan).fault is some(fault) { fail Obstacle.route(fault) }
-  var legs = List<Leg>()
-  for row in 0..plan.moves.size { legs.push(leg_of(plan, row)) }
+pub spec fn Timetable.picks(self) -> [Int] { @rows.map(row => row.pick) }
 
-  var limits: Limits = plan.chambers.map(chamber => chamber.max_wait.map(ms => Int(ms)))
+pub spec fn Timetable.is_on_time(self) -> Bool {
+  every row in @rows { row.overstay <= 0 }
+}
+
+// Each figure in a row is what the rules give for these picks.
+spec fn Row.is_true(self, plan: Plan, picks: [Int], cycle: Int, row: Int) -> Bool {
+  @arm_wait == @pick - arrives_at(plan, picks, cycle, row)
+    and @start == (if row == 0 { 0 } else { placed_at(plan, picks, row - 1) })
+    and @done == placed_at(plan, picks, row)
+    and (if source(plan, row) is none { @wafer_wait is none and @overstay == 0 })
+    and every load in 0..plan.moves.size {
+      if is_stay(plan.moves, load, row) {
+        wait = waited(plan, picks, cycle, load, row)
+        @wafer_wait is some(shown)
+          and shown == wait
+          and @overstay
+            == if source(plan, row)?.max_wait is some(limit) { max(wait - limit, 0) } else { 0 }
+      }
+    }
+}
+
+pub fn of(plan: Plan) -> Timetable {
+  claim (fails Obstacle.route(_)) == not rules.is_valid_cycle(plan)
+  claim if rules.is_valid_cycle(plan) {
+    (fails Obstacle.no_travel(_, _)) == not every row in 0..plan.moves.size { has_trips(plan, row) }
+  }
+
+  claim if fails Obstacle.takes_no_time {
+    any other: Solution { can_run(plan, other.times, 0) }
+  }
+
+  claim if succeeds {
+    result.cycle > 0 and can_run(plan, result.picks(), result.cycle)
+  }
+
+  claim if succeeds {
+    every row, timing in result.rows { timing.is_true(plan, result.picks(), result.cycle, row) }
+  }
+
+  // No wafer that waits too long goes unreported.
+  claim if succeeds {
+    result.is_on_time() == keeps_limits(plan, result.picks(), result.cycle)
+  }
+
+  // If any timing keeps every limit then so does this one, and its cycle is no longer.
+  claim if succeeds {
+    every other: Solution {
+      if other.period >= 0
+          and can_run(plan, other.times, other.period)
+          and keeps_limits(plan, other.times, other.period) {
+        result.is_on_time() and result.cycle <= other.period
+      }
+    }
+  }
+
+  if route.follow(plan).fault is some(fault) { fail Obstacle.route(fault) }
+  legs = legs_of(plan)
+  var limits = limits_of(plan)
+  spec wanted = limits
   solution = solve(legs, limits) else relax(legs, edit limits)
+  proof legs_follow_rules(plan, legs, wanted, solution.times, solution.period)
   if solution.period == 0 { fail Obstacle.takes_no_time }
-  Timetable {
+  timetable = Timetable {
     cycle: solution.period,
     rows: List.filled_by(legs.size, row => row_of(legs, solution, row)),
     bottleneck: solution.critical.map(link => link.origin),
   }
+
+  prove every other: Solution {
+    if can_run(plan, other.times, other.period) and keeps_limits(plan, other.times, other.period) {
+      runs(legs, other.times, other.period) and keeps(legs, wanted, other.times, other.period)
+    }
+  } by {
+    legs_follow_rules(plan, legs, wanted, other.times, other.period)
+  }
+
+  proof rows_are_true(plan, legs, wanted, solution, timetable)
+  timetable
+}
+
+fn limits_of(plan: Plan) -> Limits {
+  claim are_limits_of(plan, result)
+
+  plan.chambers.map(chamber => chamber.max_wait.map(ms => Int(ms)))
 }
 
 // The rows that take a wafer out after its limit.
 pub fn Timetable.late_rows(self) -> List<Size> {
+  claim result.is_empty() == @is_on_time()
+
   var late = List<Size>()
   for row, timing in @rows {
     if timing.overstay > 0 { late.push(row) }
@@ -63,12 +143,30 @@ pub fn Timetable.late_rows(self) -> List<Size> {
 }
 
 fn solve(legs: [Leg], limits: Limits) -> Solution? {
+  proved require are_linked(legs)
+  claim if result is some(found) {
+    found.period >= 0
+      and runs(legs, found.times, found.period)
+      and keeps(legs, limits, found.times, found.period)
+  }
+
+  claim every other: Solution {
+    if other.period >= 0
+        and runs(legs, other.times, other.period)
+        and keeps(legs, limits, other.times, other.period) {
+      result is some(found) and found.period <= other.period
+    }
+  }
+
   solver.solve(legs.size, constraints(legs, limits))
 }
 
 // For limits that can't all be kept. Keeps each that fits with the ones before it, and then raises
 // each of the others by as little as it can.
 fn relax(legs: [Leg], edit limits: Limits) -> Solution {
+  proved require are_linked(legs)
+  claim result.period >= 0 and runs(legs, result.times, result.period)
+
   wanted = copy limits
   limits = List.filled(wanted.size, none)
   var best = solve(legs, limits) else panic("without limits, a long enough cycle always fits")
@@ -96,6 +194,9 @@ fn relax(legs: [Leg], edit limits: Limits) -> Solution {
 
 // Sets one chamber's limit and updates the best timing, unless no timing would be left.
 fn tighten(legs: [Leg], chamber: Size, ms: Int, edit limits: Limits, edit best: Solution) -> Bool {
+  proved require are_linked(legs) and best.period >= 0 and runs(legs, best.times, best.period)
+  claim best.period >= 0 and runs(legs, best.times, best.period)
+
   before = replace(edit limits[chamber], ms)
   best = solve(legs, limits) else {
     limits[chamber] = before
@@ -118,7 +219,22 @@ fn trip(plan: Plan, from: Station, to: Station) -> Int {
   plan.travel_time(from, to) else fail Obstacle.no_travel(from, to)
 }
 
+fn legs_of(plan: Plan) -> List<Leg> {
+  claim if succeeds { are_legs_of(plan, result) }
+  claim succeeds == every row in 0..plan.moves.size { has_trips(plan, row) }
+  claim succeeds or fails Obstacle.no_travel(_, _)
+
+  var legs = List<Leg>()
+  for row in 0..plan.moves.size { legs.push(leg_of(plan, row)) }
+
+  legs
+}
+
 fn leg_of(plan: Plan, row: Size) -> Leg {
+  claim if succeeds { is_leg_of(plan, row, result) }
+  claim succeeds == has_trips(plan, row)
+  claim succeeds or fails Obstacle.no_travel(_, _)
+
   move = plan.moves[row]
   approach = trip(plan, plan.moves[row_before(row, plan.moves.size)].to, move.from)
   carry = plan.pick + trip(plan, move.from, move.to) + plan.place
@@ -135,6 +251,8 @@ fn leg_of(plan: Plan, row: Size) -> Leg {
 
 // The row that last loaded the chamber that this row picks from, in this cycle or the one before.
 fn loading_row(moves: [Move], row: Size) -> Size {
+  claim if moves[row].from is :chamber(_) { is_stay(moves, result, row) }
+
   station = moves[row].from
   moves[..row].find_last_where(move => move.to == station)
     else moves.find_last_where(move => move.to == station)
@@ -143,8 +261,24 @@ fn loading_row(moves: [Move], row: Size) -> Size {
 
 // The solver's events are the beginnings of the picks.
 fn constraints(legs: [Leg], limits: Limits) -> List<Constraint> {
+  proved require are_linked(legs)
+  claim every other: Solution {
+    if other.times.size == legs.size {
+      are_met(result, other.times, other.period)
+        == (runs(legs, other.times, other.period)
+          and keeps(legs, limits, other.times, other.period))
+    }
+  }
+
   var all = List<Constraint>()
   for row, leg in legs {
+    invariant every other: Solution {
+      if other.times.size == legs.size {
+        are_met(all, other.times, other.period)
+          == every done in 0..row { row_runs(legs, other.times, other.period, done) }
+      }
+    }
+
     previous = row_before(row, legs.size)
     gap = legs[previous].carry + leg.approach
     all.push(Constraint { from: previous, to: row, gap, laps: laps(previous, row), origin: :arm })
@@ -161,6 +295,15 @@ fn constraints(legs: [Leg], limits: Limits) -> List<Constraint> {
 
   // A limit pushes an earlier row, so going backward lets the solver settle in fewer passes.
   for row, leg in reverse legs {
+    invariant every other: Solution {
+      if other.times.size == legs.size {
+        are_met(all, other.times, other.period)
+          == (runs(legs, other.times, other.period) and every done in row..legs.size {
+            row_keeps(legs, limits, other.times, other.period, done)
+          })
+      }
+    }
+
     if leg.stay is some(stay) and limits[stay.chamber] is some(limit) {
       all.push(Constraint {
         from: row,
@@ -176,6 +319,8 @@ fn constraints(legs: [Leg], limits: Limits) -> List<Constraint> {
 }
 
 fn row_of(legs: [Leg], solution: Solution, row: Size) -> Row {
+  claim is_row_of(legs, solution, row, result)
+
   leg = legs[row]
   last = legs.size - 1
   zero = solution.times[last] + legs[last].carry - solution.period
