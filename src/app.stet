@@ -6,7 +6,7 @@ import ./review { Review }
 import ./rows
 import ./sheets { Sheet }
 
-pub type Mode = browsing | typing(Field) | confirming_quit | reading_help
+pub type Mode = browsing | typing(Field) | confirming_quit | confirming_overwrite | reading_help
 
 // Work on files, which the view asks main to do.
 pub type Request = save | overwrite | save_and_quit | export

@@ -42,11 +42,10 @@ fn load(path: Path) -> State {
 // Returns whether it was saved.
 fn save(edit state: State, path: Path, overwrites: Bool) -> Bool {
   state.file.save(path, state.app.review.plan, overwrites) catch e {
-    state.app.refuse(match e {
-      ChangedElsewhere(_) =>
-        "Not saved: something else has changed the file. Press S to overwrite it."
-      io.Error(reason) => "Not saved: {reason}"
-    })
+    match e {
+      ChangedElsewhere(_) => state.app.mode = :confirming_overwrite
+      io.Error(reason) => state.app.refuse("Not saved: {reason}")
+    }
 
     return false
   }

@@ -69,9 +69,9 @@ test "of two copies that save at once, one is told, and may then overwrite" with
 
     winner = apps.find_where(app => screen(app).contains("Saved t.json")) else panic("one saved")
     loser = 1 - winner
-    press(apps[loser], "", "something else has changed the file")
+    press(apps[loser], "", "Something else has changed the file")
     expect etch_time("t.json") == 100 + winner
-    press(apps[loser], "S", "Saved t.json")
+    press(apps[loser], "o", "Saved t.json")
     expect etch_time("t.json") == 100 + loser
     expect apps.all(app => exit_code(app, "q") == 0)
   })

@@ -50,6 +50,7 @@ pub fn show(edit app: App, file_name: Str) {
     :browsing => browse(edit app)
     :typing(field) => prompt(edit app, field)
     :confirming_quit => quit_dialog(edit app)
+    :confirming_overwrite => overwrite_dialog(edit app)
     :reading_help => help_dialog(edit app)
   }
 }
@@ -79,7 +80,6 @@ fn browse(edit app: App) {
   if ui.is_pressed(:char('r')) { app.redo() }
   if ui.is_pressed(:char('s'), help: "save") { app.request = :save }
   if ui.is_pressed(:char('x'), help: "export") { app.request = :export }
-  if ui.is_pressed(:char('S')) { app.request = :overwrite }
   if ui.is_pressed(:char('?'), help: "help") { app.mode = :reading_help }
   if ui.is_pressed(:char('q'), help: "quit") {
     if app.has_changes() { app.mode = :confirming_quit } else { ui.quit() }
@@ -133,6 +133,19 @@ fn quit_dialog(edit app: App) {
 
     if ui.is_pressed(:char('n'), help: "discard") { ui.quit() }
     if ui.is_pressed(:escape, help: "go back") { app.mode = :browsing }
+    ui.key_help()
+  })
+}
+
+fn overwrite_dialog(edit app: App) {
+  ui.label("")
+  ui.dialog("overwrite", "Something else has changed the file", () => {
+    if ui.is_pressed(:char('o'), help: "overwrite it") {
+      app.mode = :browsing
+      app.request = :overwrite
+    }
+
+    if ui.is_pressed(:escape, help: "don't save") { app.mode = :browsing }
     ui.key_help()
   })
 }
