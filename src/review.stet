@@ -108,12 +108,11 @@ pub fn Review.explain_start(self) -> Text {
 pub fn Review.explain(self, row: Size) -> Text {
   :timed(times) = @outcome else return ""
   timing = times.rows[row]
-  var words = "Sets off at {timing.start.with_commas()}, is done at {timing.done.with_commas()}."
+  var words = "Runs from {timing.start.with_commas()} to {timing.done.with_commas()}."
   if report.cause_of_wait(@plan, times, row) is some(cause) {
     words += " Waits {ms(timing.arm_wait)} " + match cause.reason {
       some(:processing(chamber)) => "for {@plan.chambers[chamber].name} to finish."
-      some(:holding(chamber)) =>
-        "so that the wafer won't wait longer in {@plan.chambers[chamber].name}."
+      some(:holding(chamber)) => "for {@plan.chambers[chamber].name}'s wait limit."
       none => "to make the cycle a whole number of ms."
     }
   }
@@ -126,7 +125,7 @@ pub fn Review.explain(self, row: Size) -> Text {
       ready.with_commas()
     }
 
-    words += " The wafer is finished at {when}, {@delay_words(times, row, ready)}."
+    words += " The wafer is ready at {when}, {@delay_words(times, row, ready)}."
   }
 
   words

@@ -38,15 +38,19 @@ test "wafers that overstay are named and counted" {
 
 test "a move's story gives the cause of the arm's wait and of the wafer's" {
   review = Review.new(plan_of("Bo AB iA", [(1, 20, 15), (2, 100, none)]))
-  expect review.explain(0) == "Sets off at 0, is done at 25. Waits 5 ms for B to finish."
+  expect review.explain(0) == "Runs from 0 to 25. Waits 5 ms for B to finish."
   expect review.explain(1)
-    == "Sets off at 25, is done at 45. The wafer is finished at 20, while the arm is on move 1."
-  expect review.explain(2)
-    == "Sets off at 45, is done at 130. Waits 65 ms so that the wafer won't wait longer in A."
+    == "Runs from 25 to 45. The wafer is ready at 20, while the arm is on move 1."
+  expect review.explain(2) == "Runs from 45 to 130. Waits 65 ms for A's wait limit."
 }
 
 test "a wait that began in the last cycle says so" {
   review = Review.new(plan_of("Bo AB iA", [(1, 5, none), (2, 7, none)]))
-  expect review.explain(0)
-    .ends_with("finished at 47 in the last cycle, while the arm is on move 3.")
+  expect review.explain(0).ends_with("ready at 47 in the last cycle, while the arm is on move 3.")
+}
+
+test "a wafer that's kept where it is for the next chamber's sake says so" {
+  review = Review.new(plan_of("Co BC AB iA", [(1, 20, none), (2, 60, 0), (3, 200, none)]))
+  expect review.explain(2)
+    == "Runs from 50 to 210. Waits 140 ms for B's wait limit. The wafer is ready at 20, while the arm is on move 1."
 }
