@@ -39,11 +39,14 @@ pub fn Grid.draw(
   for at, column in @columns {
     if @pinned <= at < first { continue }
     if at == first and first > @pinned { frame.put(x - 1, 0, "‹", marker) }
-    frame.put(x, 0, column.fit(column.title, widths[at]), heading)
+
+    // A number that the edge cuts off has to end in an ellipsis, or it would read as a smaller one.
+    width = min(widths[at], frame.columns - x)
+    frame.put(x, 0, column.fit(column.title, width), heading)
     for line, row in cells {
       is_selected = has_focus and cursor == Cursor { row: top + line, column: at }
       style = Style { ..row[at].style, reverse: is_selected }
-      frame.put(x, line + 1, column.fit(row[at].text, widths[at]), style)
+      frame.put(x, line + 1, column.fit(row[at].text, width), style)
     }
 
     x += widths[at] + gap

@@ -21,6 +21,10 @@ test "the first column stays while the others scroll" {
   expect lines(frame) == ["   c0 ‹c3    c4", "↑10.0  10.3  10.4", " 11.0  11.3  11.4"]
 }
 
+test "a cell that the edge cuts off doesn't look whole" {
+  expect lines(drawn((13, 3), Cursor {}))[1] == " 0.0  0.1  0…"
+}
+
 test "the cursor is always in view" {
   cursor = Cursor { row: each(0..12), column: each(0..5) }
   expect ui.highlighted_text(drawn((14, 4), cursor)).trim() == "{cursor.row}.{cursor.column}"
