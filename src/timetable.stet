@@ -83,6 +83,8 @@ pub fn of(plan: Plan) -> Timetable {
     every row, timing in result.rows { timing.is_true(plan, result.picks(), result.cycle, row) }
   }
 
+  claim if succeeds { result.rows.last()?.done == result.cycle }
+
   // No wafer that waits too long goes unreported.
   claim if succeeds {
     result.is_on_time() == keeps_limits(plan, result.picks(), result.cycle)
