@@ -23,3 +23,28 @@
 6. The cycle time is the shortest whole number of milliseconds in which the arm can really repeat
    these moves.
 7. My table is never lost or overwritten without my say.
+
+## Other rules
+
+- The arm carries one wafer, and never waits with it in hand.
+- In always has a wafer, and Out always has room. Out follows the highest step of any chamber, even
+  one that no move uses.
+- A wait that equals its limit is allowed.
+- When the limits can't all be kept, the chambers listed first keep theirs where they can. Each of the
+  others overstays by as little as it then can, and the cycle time shown is for that timing.
+- Every cycle has the same timing, so a pace that falls between two milliseconds is rounded up. The
+  hourly output is rounded down to a hundredth.
+- A cycle in which every time is 0 has no timetable.
+- A time is from 0 to 999,999,999 ms. One that isn't whole milliseconds is refused, and not rounded.
+- A travel time may differ by direction. Typing one fills the way back if that's blank. A blank one is
+  a problem only if the arm makes that trip.
+- Names are distinct whatever their case, aren't In or Out, and don't begin with `=`, `+`, `-` or `@`.
+  Enough of a name's beginning chooses a station.
+- Deleting a chamber deletes its moves and travel times.
+- A table with problems can be saved. A file that isn't a table, or has an unknown field, is refused
+  and left alone.
+- Saving asks first if something else has changed the file, and quitting asks if there are changes.
+- After a signal or an unanswered Ctrl-C, changes go to NAME.unsaved-N.json in the working folder. If
+  that fails, they're printed.
+- Without `--export`, the sequence goes to NAME.cycle.csv in the working folder. An export replaces
+  the last one, but never the table's own file.
