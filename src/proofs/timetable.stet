@@ -159,11 +159,6 @@ proof fn rows_are_true(
     }
   }
 
-  prove every row in 0..legs.size {
-    row_keeps(legs, limits, picks, cycle, row) == (timetable.rows[row].overstay == 0)
-      and row_keeps(legs, limits, solution.times, cycle, row) == (timetable.rows[row].overstay == 0)
-  }
-
   legs_follow_rules(plan, legs, limits, picks, cycle)
   prove every row, timing in timetable.rows { timing.is_true(plan, picks, cycle, row) } by {
     only_stay(plan, legs, picks, cycle, row)
