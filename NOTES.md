@@ -29,6 +29,8 @@
 - The arm carries one wafer, and never waits with it in hand.
 - In always has a wafer, and Out always has room. Out follows the highest step of any chamber, even
   one that no move uses.
+- The wafers at the start are numbered from the last step back, and those in parallel chambers in the
+  order that the chambers are listed, whichever was loaded first. Each new wafer gets the next number.
 - A wait that equals its limit is allowed.
 - When the limits can't all be kept, the chambers listed first keep theirs where they can. Each of the
   others overstays by as little as it then can, and the cycle time shown is for that timing.

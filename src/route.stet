@@ -10,7 +10,8 @@ pub type Fault =
   | destination_full(row: Size)
   | not_restored(chamber: Size)
 
-// The number of the wafer in each chamber. Wafers are numbered from 1, oldest first.
+// The number of the wafer in each chamber. The wafers that are there at the start are numbered from
+// 1, and each new one gets the next number.
 pub type Holdings = List<Int?>
 
 pub data Route {
@@ -65,7 +66,7 @@ fn starting_holdings(plan: Plan) -> Holdings {
   List.filled_by(full.size, index => if full[index] { seniority(plan, full, index) } else { none })
 }
 
-// The wafer that's furthest through the recipe came in first.
+// The wafer that's furthest through the recipe is first. Parallel chambers go in the listed order.
 fn seniority(plan: Plan, full: [Bool], index: Size) -> Int {
   var number = 1
   step = plan.chambers[index].step

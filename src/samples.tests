@@ -1,4 +1,5 @@
 // Short ways to write plans in tests.
+import random
 import ./plan { Chamber, Millis, Move, Plan, Station, Step }
 
 fn station(letter: u8) -> Station {
@@ -88,4 +89,71 @@ fn shuffle(edit moves: List<Move>, order: [u8]) {
 
     if is_free { moves.swap(0, 1) }
   }
+}
+
+// A plan whose route is valid, of a wider kind than a Draw's. A step may have three chambers, which
+// are listed in any order. One may go unused, and one wafer may overtake another.
+pub fn random_plan(seed: u64, max_moves: Size = 16, max_process: Size = 90) -> Plan {
+  var rng = random.new(seed)
+  var plan = Plan { pick: rng.below(3), place: rng.below(3) }
+  last_step = 1 + rng.below(3)
+  slowest = if rng.below(4) == 0 { max_process / 10 } else { max_process }
+  spread = 1 + rng.below(8)
+  for step in 1..=last_step {
+    for twin in 0..1 + rng.below(3) {
+      plan.chambers.push(Chamber {
+        name: "S{step}{Char(u8('a' + twin))}",
+        step,
+        process: slowest - rng.below(slowest / spread + 1),
+        max_wait: if rng.below(3) == 0 { none } else { Millis(rng.below(max_process / 2 + 1)) },
+      })
+    }
+  }
+
+  rng.shuffle(edit plan.chambers)
+  stations = plan.stations()
+  for from in stations {
+    for to in stations {
+      if from != to { plan.travel[(from, to)] = 1 + rng.below(3) }
+    }
+  }
+
+  plan.moves = random_cycle(edit rng, plan, last_step, max(max_moves, last_step + 1))
+  plan
+}
+
+// Makes legal moves at random, until the chambers are as they were at most `max_moves` ago.
+fn random_cycle(edit rng: random.Rng, plan: Plan, last_step: Int, max_moves: Size) -> List<Move> {
+  steps = [0] + plan.chambers.map(chamber => Int(chamber.step)) + [last_step + 1]
+  var full = Set<Station>(), history = List<Set<Station>>(), moves = List<Move>()
+
+  // Serving the wafers in turn keeps many chambers busy, so that waits chain over several cycles.
+  takes_turns = rng.below(3) > 0
+  loop {
+    history.push(full)
+    var legal = List<Move>()
+    for i, from in plan.stations() {
+      for j, to in plan.stations() {
+        if steps[j] == steps[i] + 1 and (from == :input or full.has(from)) and not full.has(to) {
+          legal.push(Move { from, to })
+        }
+      }
+    }
+
+    rng.shuffle(edit legal)
+    move = legal.min_by(one => if takes_turns { loaded_at(moves, one) } else { 0 })
+      else panic("the furthest wafer can always move on")
+    _ = full.swap_remove(move.from)
+    if move.to != :output { _ = full.add(move.to) }
+    moves.push(move)
+    if moves.size > 2 * max_moves and history.last_items(max_moves).find(full) is some(at) {
+      return moves.last_items(max_moves - at)
+    }
+  }
+}
+
+// When this move's wafer was put down. A new wafer goes before all the others.
+fn loaded_at(made: [Move], move: Move) -> Int {
+  if move.from == :input { return -1 }
+  made.find_last_where(other => other.to == move.from) else 0
 }
