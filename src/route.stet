@@ -1,6 +1,11 @@
 // Follows the wafers through one cycle, without regard to time.
 import ./plan { Move, Plan, Station }
-import ./rules { can_start_with, is_next_step, is_valid_cycle, wafers_in }
+import ./rules {
+  are_distinct, can_start_with, carries, is_next_step, is_valid_cycle, skips_no_step, wafers_in,
+  wafers_seen,
+}
+
+part proofs/route
 
 // The first thing that makes a cycle impossible. A row is a position in the plan's moves.
 pub type Fault =
@@ -54,6 +59,7 @@ fn starts_full(moves: [Move], chamber: Size) -> Bool {
 
 fn starting_holdings(plan: Plan) -> Holdings {
   claim result.size == plan.chambers.size
+  claim are_numbered(result, result.count(wafer => wafer is not none))
   claim if is_valid_cycle(plan) {
     every chamber, wafer in result { can_start_with(chamber, count(wafer), plan.moves) }
   }
@@ -63,14 +69,25 @@ fn starting_holdings(plan: Plan) -> Holdings {
   }
 
   full = List.filled_by(plan.chambers.size, index => starts_full(plan.moves, index))
-  List.filled_by(full.size, index => if full[index] { seniority(plan, full, index) } else { none })
+  start: Holdings = List.filled_by(full.size, index => if full[index] {
+    seniority(plan, full, index)
+  } else {
+    none
+  })
+
+  proof ranks_are_numbers(plan, full, start)
+  start
 }
 
 // The wafer that's furthest through the recipe is first. Parallel chambers go in the listed order.
 fn seniority(plan: Plan, full: [Bool], index: Size) -> Int {
+  claim result == 1 + ahead_of(plan, full, index, plan.chambers.size)
+
   var number = 1
   step = plan.chambers[index].step
   for other, chamber in plan.chambers {
+    invariant number == 1 + ahead_of(plan, full, index, other)
+
     if full[other] and (chamber.step > step or (chamber.step == step and other < index)) {
       number += 1
     }
@@ -101,16 +118,15 @@ spec fn shows(plan: Plan, start: [Int?], made: Int, held: [Int?]) -> Bool {
     }
 }
 
-proof fn one_more(moves: [Move], row: Size) {
-  require row < moves.size
-  claim every chamber: Size {
-    every start in 0..=1 {
-      wafers_in(chamber, start, moves[..row + 1])
-        == wafers_in(chamber, start, moves[..row])
-          + (if moves[row].to == :chamber(chamber) { 1 } else { 0 })
-          - (if moves[row].from == :chamber(chamber) { 1 } else { 0 })
-    }
-  }
+spec fn is_carried(plan: Plan, holdings: [Holdings], made: Int) -> Bool {
+  1 <= made <= plan.moves.size
+    and made < holdings.size
+    and carries(
+      plan.moves[made - 1],
+      wafers_seen(holdings[0], plan.moves[..made]),
+      holdings[made - 1],
+      holdings[made],
+    )
 }
 
 pub fn follow(plan: Plan) -> Route {
@@ -120,6 +136,15 @@ pub fn follow(plan: Plan) -> Route {
   // Each chamber is shown as full just when the moves so far have left a wafer in it.
   claim 1 <= result.holdings.size <= plan.moves.size + 1
   claim every made, held in result.holdings { shows(plan, result.holdings[0], made, held) }
+
+  // Each move carries its own wafer, and no two chambers show the same one.
+  claim every held in result.holdings { are_distinct(held) }
+  claim every made in 1..result.holdings.size { is_carried(plan, result.holdings, made) }
+
+  // No numbered wafer skips a step or goes back.
+  claim every made in 1..result.holdings.size {
+    skips_no_step(plan, result.holdings[made - 1], result.holdings[made])
+  }
 
   start = starting_holdings(plan)
   var holdings: List<Holdings> = [start]
@@ -132,12 +157,20 @@ pub fn follow(plan: Plan) -> Route {
     invariant shows(plan, start, row, held)
     invariant every made, earlier in holdings { shows(plan, start, made, earlier) }
     invariant every made in 0..row { is_next_step(plan, plan.moves[made]) }
+    invariant newest == wafers_seen(start, plan.moves[..row]) and are_numbered(held, newest)
+    invariant every earlier in holdings { are_distinct(earlier) }
+    invariant every made in 1..holdings.size { is_carried(plan, holdings, made) }
+    invariant every made in 1..holdings.size {
+      skips_no_step(plan, holdings[made - 1], holdings[made])
+    }
 
     proof one_more(plan.moves, row)
     if refusal(plan, held, row) is some(fault) { return Route { holdings, fault } }
+    spec (before, seen) = (held, newest)
     if move.from == :input { newest += 1 }
     carried = if move.from is :chamber(source) { held[source].take() } else { newest }
     if move.to is :chamber(target) { held[target] = carried }
+    proof carrying_keeps_steps(plan, move, seen, newest, before, held)
     holdings.push(held)
   }
 

@@ -37,6 +37,50 @@ pub spec fn is_valid_cycle(plan: Plan) -> Bool {
     }
 }
 
+// Holdings give the number of the wafer in each chamber.
+
+pub spec fn are_distinct(held: [Int?]) -> Bool {
+  every one in 0..held.size {
+    every other in 0..one { held[one] is none or held[one] != held[other] }
+  }
+}
+
+// The move takes its own wafer to its destination, and leaves every other where it was. A wafer
+// from In has the number `fresh`.
+pub spec fn carries(move: Move, fresh: Int, before: [Int?], after: [Int?]) -> Bool {
+  before.size == after.size and every chamber in 0..after.size {
+    if move.to == :chamber(chamber) {
+      if move.from is :chamber(from) {
+        from < before.size and after[chamber] == before[from]
+      } else {
+        after[chamber] is some(wafer) and wafer == fresh
+      }
+    } else if move.from == :chamber(chamber) {
+      after[chamber] is none
+    } else {
+      after[chamber] == before[chamber]
+    }
+  }
+}
+
+// How many wafers there have been, if the chambers began with `start`.
+pub spec fn wafers_seen(start: [Int?], made: [Move]) -> Int {
+  start.count(wafer => wafer is not none) + made.count(move => move.from == :input)
+}
+
+// From one moment to the next, a wafer appears only at the first step, moves only to the next, and
+// disappears only from the last.
+pub spec fn skips_no_step(plan: Plan, before: [Int?], after: [Int?]) -> Bool {
+  (every to, wafer in after { wafer is none or before.has(wafer) or step(plan, to) == 1 })
+    and every from, wafer in before {
+      if wafer is not none {
+        (every to in 0..after.size {
+          after[to] != wafer or to == from or step(plan, to) == step(plan, from) + 1
+        }) and (after.has(wafer) or every other in plan.chambers { other.step <= step(plan, from) })
+      }
+    }
+}
+
 // A timing is a cycle time, and the moment at which each move's pick begins.
 
 // A time has been entered for each trip that this move needs.
