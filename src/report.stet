@@ -1,6 +1,9 @@
 // Reads a timetable for what the engineer wants to know: the output, and why the arm waits.
-import ./plan { Plan, Station }
+import ./plan { Move, Plan, Station }
+import ./rules { is_full, is_stay, last_load, ready_at, wafers_in }
 import ./timetable { Timetable }
+
+part proofs/report
 
 pub type Reason =
   | processing(chamber: Size)  // The wafer to be picked isn't finished.
@@ -43,13 +46,22 @@ pub fn Cause.words(self, plan: Plan) -> Text {
 // When the wafer that's in a chamber after so many moves is finished. That's below 0 if it finished
 // before this cycle began, and may be after this cycle ends.
 pub fn ready_time(plan: Plan, timetable: Timetable, chamber: Size, moves_made: Size) -> Int {
+  claim if timetable.is_for(plan)
+      and chamber < plan.chambers.size
+      and is_full(plan.moves, chamber, moves_made) {
+    result == ready_at(plan, timetable.picks(), timetable.cycle, chamber, moves_made)
+  }
+
   row = next_pick(plan, :chamber(chamber), moves_made)
+  proof next_pick_ends_stay(plan, chamber, moves_made, row)
   ready = timetable.rows[row].pick - wait_in(timetable, row)
   if row < moves_made { ready + timetable.cycle } else { ready }
 }
 
 // The first row from `first` on that picks from a station, going round into the next cycle.
 fn next_pick(plan: Plan, station: Station, first: Size) -> Size {
+  claim is_next_pick(plan.moves, station, first, result)
+
   if plan.moves[first..].find_where(move => move.from == station) is some(at) { return first + at }
   plan.moves.find_where(move => move.from == station)
     else panic("a valid cycle empties what it loads")

@@ -1,8 +1,8 @@
 // Follows the wafers through one cycle, without regard to time.
 import ./plan { Move, Plan, Station }
 import ./rules {
-  are_distinct, can_start_with, carries, is_next_step, is_valid_cycle, skips_no_step, wafers_in,
-  wafers_seen,
+  are_distinct, can_start_with, carries, is_full, is_next_step, is_valid_cycle, skips_no_step,
+  wafers_in, wafers_seen,
 }
 
 part proofs/route
@@ -41,6 +41,10 @@ spec fn count(wafer: Int?) -> Int {
 
 // A chamber has to start full if the first move that uses it picks from it, and else empty.
 fn starts_full(moves: [Move], chamber: Size) -> Bool {
+  claim if result and every move in moves { move.from != move.to } {
+    not can_start_with(chamber, 0, moves)
+  }
+
   // No other start would do better.
   claim if (every move in moves { move.from != move.to })
       and (can_start_with(chamber, 0, moves) or can_start_with(chamber, 1, moves)) {
@@ -61,7 +65,10 @@ fn starting_holdings(plan: Plan) -> Holdings {
   claim result.size == plan.chambers.size
   claim are_numbered(result, result.count(wafer => wafer is not none))
   claim if is_valid_cycle(plan) {
-    every chamber, wafer in result { can_start_with(chamber, count(wafer), plan.moves) }
+    every chamber, wafer in result {
+      can_start_with(chamber, count(wafer), plan.moves)
+        and (wafer is none) == can_start_with(chamber, 0, plan.moves)
+    }
   }
 
   prove if is_valid_cycle(plan) {
@@ -136,6 +143,11 @@ pub fn follow(plan: Plan) -> Route {
   // Each chamber is shown as full just when the moves so far have left a wafer in it.
   claim 1 <= result.holdings.size <= plan.moves.size + 1
   claim every made, held in result.holdings { shows(plan, result.holdings[0], made, held) }
+  claim if result.fault is none {
+    every made, held in result.holdings {
+      every chamber, wafer in held { (wafer is not none) == is_full(plan.moves, chamber, made) }
+    }
+  }
 
   // Each move carries its own wafer, and no two chambers show the same one.
   claim every held in result.holdings { are_distinct(held) }
@@ -180,5 +192,6 @@ pub fn follow(plan: Plan) -> Route {
     }
   }
 
+  proof restored_cycle_is_valid(plan, start, holdings)
   Route { holdings, fault: none }
 }

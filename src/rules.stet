@@ -29,6 +29,12 @@ pub spec fn can_start_with(chamber: Size, start: Int, moves: [Move]) -> Bool {
     and every made in 0..=moves.size { 0 <= wafers_in(chamber, start, moves[..made]) <= 1 }
 }
 
+// The chamber holds a wafer after so many moves of a cycle that repeats. An unused one stays empty.
+pub spec fn is_full(moves: [Move], chamber: Size, made: Int) -> Bool {
+  start = if can_start_with(chamber, 0, moves) { 0 } else { 1 }
+  0 <= made <= moves.size and wafers_in(chamber, start, moves[..made]) == 1
+}
+
 pub spec fn is_valid_cycle(plan: Plan) -> Bool {
   plan.moves.size > 0
     and (every move in plan.moves { is_next_step(plan, move) })
@@ -139,6 +145,23 @@ pub spec fn waited(plan: Plan, picks: [Int], cycle: Int, load: Int, unload: Int)
   if not 0 <= unload < picks.size { return 0 }
   loaded = placed_at(plan, picks, load) - if load < unload { 0 } else { cycle }
   picks[unload] - loaded - if source(plan, unload) is some(chamber) { chamber.process } else { 0 }
+}
+
+// When the wafer that's in a chamber after so many moves is finished. If none of those moves loaded
+// the chamber, that was in the cycle before.
+pub spec fn ready_at(plan: Plan, picks: [Int], cycle: Int, chamber: Size, made: Int) -> Int {
+  if not (chamber < plan.chambers.size and 0 <= made <= plan.moves.size) { return 0 }
+  load = last_load(plan.moves, chamber, made)
+  placed_at(plan, picks, load)
+    + plan.chambers[chamber].process
+    - if load < made { 0 } else { cycle }
+}
+
+pub spec fn last_load(moves: [Move], chamber: Size, made: Int) -> Int {
+  if not 0 <= made <= moves.size { return -1 }
+  moves[..made].find_last_where(move => move.to == :chamber(chamber))
+    else moves.find_last_where(move => move.to == :chamber(chamber))
+    else -1
 }
 
 // The arm has time for each move, and no wafer leaves before its processing ends.

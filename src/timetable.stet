@@ -65,6 +65,15 @@ spec fn Row.is_true(self, plan: Plan, picks: [Int], cycle: Int, row: Int) -> Boo
     }
 }
 
+// The arm can run this timetable, and its figures are exact. A wafer may still overstay.
+pub spec fn Timetable.is_for(self, plan: Plan) -> Bool {
+  rules.is_valid_cycle(plan)
+    and @cycle > 0
+    and can_run(plan, @picks(), @cycle)
+    and (every row, timing in @rows { timing.is_true(plan, @picks(), @cycle, row) })
+    and @rows.last()?.done == @cycle
+}
+
 pub fn of(plan: Plan) -> Timetable {
   claim (fails Obstacle.route(_)) == not rules.is_valid_cycle(plan)
   claim if rules.is_valid_cycle(plan) {
@@ -75,15 +84,7 @@ pub fn of(plan: Plan) -> Timetable {
     any other: Solution { can_run(plan, other.times, 0) }
   }
 
-  claim if succeeds {
-    result.cycle > 0 and can_run(plan, result.picks(), result.cycle)
-  }
-
-  claim if succeeds {
-    every row, timing in result.rows { timing.is_true(plan, result.picks(), result.cycle, row) }
-  }
-
-  claim if succeeds { result.rows.last()?.done == result.cycle }
+  claim if succeeds { result.is_for(plan) }
 
   // No wafer that waits too long goes unreported.
   claim if succeeds {

@@ -13,6 +13,20 @@ proof fn one_more(moves: [Move], row: Size) {
   }
 }
 
+proof fn restored_cycle_is_valid(plan: Plan, start: [Int?], holdings: [Holdings]) {
+  require holdings.size == plan.moves.size + 1
+  require every made, held in holdings { shows(plan, start, made, held) }
+  require every chamber, wafer in holdings[plan.moves.size] {
+    (wafer is none) == (start[chamber] is none)
+  }
+
+  claim every chamber in 0..plan.chambers.size {
+    can_start_with(chamber, count(start[chamber]), plan.moves)
+  }
+
+  prove every made in 0..=plan.moves.size { shows(plan, start, made, holdings[made]) }
+}
+
 spec fn are_numbered(held: [Int?], newest: Int) -> Bool {
   are_distinct(held) and every wafer in held {
     if wafer is some(number) { number <= newest }
