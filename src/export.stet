@@ -19,6 +19,8 @@ const move_titles: List<Text> = [
 ]
 
 pub fn sequence(plan: Plan) -> Text {
+  claim succeeds == timetable.is_safe(plan)
+
   // A controller that keeps to the times in the text harms no wafer.
   claim if succeeds {
     rules.is_valid_cycle(plan)

@@ -140,6 +140,22 @@ pub spec fn source(plan: Plan, row: Int) -> Chamber? {
   }
 }
 
+// Some time that this move needs isn't 0.
+pub spec fn takes_time(plan: Plan, row: Int) -> Bool {
+  if not 0 <= row < plan.moves.size { return false }
+  move = plan.moves[row]
+  previous = plan.moves[if row == 0 { plan.moves.size - 1 } else { row - 1 }]
+  plan.pick + plan.place > 0
+    or trip_time(plan, previous.to, move.from) + trip_time(plan, move.from, move.to) > 0
+    or (source(plan, row) is some(chamber) and chamber.process > 0)
+}
+
+pub spec fn can_be_timed(plan: Plan) -> Bool {
+  is_valid_cycle(plan)
+    and (every row in 0..plan.moves.size { has_trips(plan, row) })
+    and any row in 0..plan.moves.size { takes_time(plan, row) }
+}
+
 // How long a stay's wafer has been finished when it's picked. Below 0, it isn't finished.
 pub spec fn waited(plan: Plan, picks: [Int], cycle: Int, load: Int, unload: Int) -> Int {
   if not 0 <= unload < picks.size { return 0 }

@@ -74,7 +74,18 @@ pub spec fn Timetable.is_for(self, plan: Plan) -> Bool {
     and @rows.last()?.done == @cycle
 }
 
+// These moves can repeat, in some timing, with no wafer waiting too long.
+pub spec fn is_safe(plan: Plan) -> Bool {
+  rules.can_be_timed(plan) and any timing: Solution {
+    timing.period >= 0
+      and can_run(plan, timing.times, timing.period)
+      and keeps_limits(plan, timing.times, timing.period)
+  }
+}
+
 pub fn of(plan: Plan) -> Timetable {
+  claim succeeds == rules.can_be_timed(plan)
+  claim (succeeds and result.is_on_time()) == is_safe(plan)
   claim (fails Obstacle.route(_)) == not rules.is_valid_cycle(plan)
   claim if rules.is_valid_cycle(plan) {
     (fails Obstacle.no_travel(_, _)) == not every row in 0..plan.moves.size { has_trips(plan, row) }
@@ -108,6 +119,14 @@ pub fn of(plan: Plan) -> Timetable {
   spec wanted = limits
   solution = solve(legs, limits) else relax(legs, edit limits)
   proof legs_follow_rules(plan, legs, wanted, solution.times, solution.period)
+  proof time_needs_a_cycle(plan, legs, solution.times, solution.period)
+  prove if every row in 0..legs.size { not rules.takes_time(plan, row) } {
+    solution.period == 0
+  } by {
+    at_once = Solution { period: 0, times: legs.map(_ => 0), critical: [] }
+    prove runs(legs, at_once.times, 0) and keeps(legs, wanted, at_once.times, 0)
+  }
+
   if solution.period == 0 { fail Obstacle.takes_no_time }
   timetable = Timetable {
     cycle: solution.period,

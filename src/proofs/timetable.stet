@@ -131,6 +131,44 @@ proof fn legs_follow_rules(plan: Plan, legs: [Leg], limits: [Int?], times: [Int]
   }
 }
 
+proof fn picks_are_in_order(
+  plan: Plan,
+  legs: [Leg],
+  times: [Int],
+  period: Int,
+  first: Int,
+  last: Int,
+) {
+  require are_legs_of(plan, legs), runs(legs, times, period), 0 <= first <= last < legs.size
+  claim times[first] <= times[last]
+
+  if first < last {
+    prove row_runs(legs, times, period, last)
+    picks_are_in_order(plan, legs, times, period, first, last - 1)
+  }
+}
+
+// In a cycle of 0 ms every pick is at one moment, which leaves no time for anything.
+proof fn time_needs_a_cycle(plan: Plan, legs: [Leg], times: [Int], period: Int) {
+  require are_legs_of(plan, legs), runs(legs, times, period)
+  claim if period == 0 {
+    every row in 0..legs.size { not rules.takes_time(plan, row) }
+  }
+
+  if period == 0 {
+    prove every row in 0..legs.size { times[row] == times[0] } by {
+      picks_are_in_order(plan, legs, times, period, 0, row)
+      picks_are_in_order(plan, legs, times, period, row, legs.size - 1)
+      prove row_runs(legs, times, period, 0)
+    }
+
+    prove every row in 0..legs.size { not rules.takes_time(plan, row) } by {
+      prove row_runs(legs, times, period, row)
+      prove row_runs(legs, times, period, if row == legs.size - 1 { 0 } else { row + 1 })
+    }
+  }
+}
+
 // The rows are the solution, on a clock that starts with the cycle.
 proof fn rows_are_true(
   plan: Plan,
