@@ -2,7 +2,8 @@
 import ./plan { Move, Plan }
 import ./report
 import ./route { Fault, Route }
-import ./timetable { Obstacle, Timetable }
+import ./rules
+import ./timetable { Obstacle, Timetable, is_safe }
 
 pub type Outcome = timed(Timetable) | blocked(Obstacle)
 
@@ -11,8 +12,18 @@ pub type Review {
   pub readonly route: Route,
   pub readonly outcome: Outcome,
 }
+  // What's derived always belongs to this plan.
+  claim @route == route.follow(@plan)
+  claim match @outcome {
+    :timed(times) => times.is_for(@plan)
+      and times.is_on_time() == is_safe(@plan)
+      and times.is_on_time() == rules.keeps_limits(@plan, times.picks(), times.cycle)
+    :blocked(_) => not rules.can_be_timed(@plan)
+  }
 
 pub fn Review.new(take plan: Plan) -> Review {
+  claim identical(result.plan, old plan)
+
   outcome = Outcome.timed(timetable.of(plan)) catch obstacle { Outcome.blocked(obstacle) }
   Review { route: route.follow(plan), plan, outcome }
 }
@@ -28,6 +39,8 @@ pub fn Review.summary(self) -> Text {
 
 // Returns none if the cycle is valid and no wafer overstays.
 pub fn Review.problem(self) -> Text? {
+  claim (result is none) == is_safe(@plan)
+
   match @outcome {
     :blocked(:route(fault)) => @fault_words(fault)
     :blocked(:no_travel(from, to)) =>

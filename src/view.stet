@@ -4,6 +4,7 @@ import extra/tui { Style }
 import ./app { App }
 import ./fields { Field }
 import ./sheets { Sheet, alarm }
+import ./timetable
 
 const page_rows = 10
 
@@ -151,6 +152,10 @@ fn overwrite_dialog(edit app: App) {
 }
 
 fn verdict(app: App) {
+  claim before ui.text(line) {
+    line.starts_with(if timetable.is_safe(app.review.plan) { "✓" } else { "✗" })
+  }
+
   ui.label(" {app.review.summary()}", style: Style { bold: true })
   ui.column(height: :fixed(2), padding: (1, 0), () => match app.review.problem() {
     some(problem) => ui.text("✗ {problem}", style: alarm)
