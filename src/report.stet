@@ -52,8 +52,18 @@ pub fn ready_time(plan: Plan, timetable: Timetable, chamber: Size, moves_made: S
     result == ready_at(plan, timetable.picks(), timetable.cycle, chamber, moves_made)
   }
 
+  // If the timetable keeps the limits, this wafer hasn't yet waited beyond its own.
+  claim if timetable.is_for(plan)
+      and timetable.is_on_time()
+      and chamber < plan.chambers.size
+      and is_full(plan.moves, chamber, moves_made)
+      and plan.chambers[chamber].max_wait is some(limit) {
+    rules.time_after(plan, timetable.picks(), moves_made) - result <= limit
+  }
+
   row = next_pick(plan, :chamber(chamber), moves_made)
   proof next_pick_ends_stay(plan, chamber, moves_made, row)
+  proof pick_is_to_come(plan, timetable, moves_made, row)
   ready = timetable.rows[row].pick - wait_in(timetable, row)
   if row < moves_made { ready + timetable.cycle } else { ready }
 }
@@ -73,12 +83,30 @@ fn wait_in(timetable: Timetable, row: Size) -> Int {
 
 // Returns none if the cycle doesn't use this chamber.
 pub fn longest_wait(plan: Plan, timetable: Timetable, chamber: Size) -> Int? {
-  var waits = List<Int>()
-  for row, move in plan.moves {
-    if move.from == :chamber(chamber) { waits.push(wait_in(timetable, row)) }
+  claim every row, move in plan.moves {
+    if move.from == :chamber(chamber)
+        and row < timetable.rows.size
+        and timetable.rows[row].wafer_wait is some(wait) {
+      result is some(longest) and wait <= longest
+    }
   }
 
-  waits.max()
+  claim if result is some(longest) {
+    any row, move in plan.moves {
+      move.from == :chamber(chamber)
+        and row < timetable.rows.size
+        and timetable.rows[row].wafer_wait == longest
+    }
+  }
+
+  var longest: Int? = none
+  for row, move in plan.moves {
+    if move.from != :chamber(chamber) { continue }
+    wait = wait_in(timetable, row)
+    longest = max(wait, longest else wait)
+  }
+
+  longest
 }
 
 pub fn wafers_per_cycle(plan: Plan) -> Size { plan.moves.count(move => move.to == :output) }

@@ -16,6 +16,7 @@ pub type Review {
   claim @route == route.follow(@plan)
   claim match @outcome {
     :timed(times) => times.is_for(@plan)
+      and @route.shows_cycle(@plan)
       and times.is_on_time() == is_safe(@plan)
       and times.is_on_time() == rules.keeps_limits(@plan, times.picks(), times.cycle)
     :blocked(_) => not rules.can_be_timed(@plan)

@@ -136,6 +136,13 @@ spec fn is_carried(plan: Plan, holdings: [Holdings], made: Int) -> Bool {
     )
 }
 
+pub spec fn Route.shows_cycle(self, plan: Plan) -> Bool {
+  @holdings.size == plan.moves.size + 1 and every made, held in @holdings {
+    held.size == plan.chambers.size
+      and every chamber, wafer in held { (wafer is not none) == is_full(plan.moves, chamber, made) }
+  }
+}
+
 pub fn follow(plan: Plan) -> Route {
   claim (result.fault is none) == is_valid_cycle(plan)
   claim if result.fault is none { result.holdings.size == plan.moves.size + 1 }
@@ -143,11 +150,7 @@ pub fn follow(plan: Plan) -> Route {
   // Each chamber is shown as full just when the moves so far have left a wafer in it.
   claim 1 <= result.holdings.size <= plan.moves.size + 1
   claim every made, held in result.holdings { shows(plan, result.holdings[0], made, held) }
-  claim if result.fault is none {
-    every made, held in result.holdings {
-      every chamber, wafer in held { (wafer is not none) == is_full(plan.moves, chamber, made) }
-    }
-  }
+  claim if result.fault is none { result.shows_cycle(plan) }
 
   // Each move carries its own wafer, and no two chambers show the same one.
   claim every held in result.holdings { are_distinct(held) }

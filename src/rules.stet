@@ -108,6 +108,11 @@ pub spec fn placed_at(plan: Plan, picks: [Int], row: Int) -> Int {
   picks[row] + plan.pick + trip_time(plan, plan.moves[row].from, plan.moves[row].to) + plan.place
 }
 
+// The moment when so many moves have been made.
+pub spec fn time_after(plan: Plan, picks: [Int], made: Int) -> Int {
+  if made == 0 { 0 } else { placed_at(plan, picks, made - 1) }
+}
+
 // When the arm reaches a move's pickup. For the first move, it comes from the cycle before.
 pub spec fn arrives_at(plan: Plan, picks: [Int], cycle: Int, row: Int) -> Int {
   if not 0 <= row < plan.moves.size { return 0 }

@@ -5,7 +5,8 @@ import ./grid { Cell, Column, Cursor, Grid }
 import ./plan { Millis, Plan }
 import ./report
 import ./review { Review }
-import ./timetable { Timetable }
+import ./rules { is_full, ready_at, time_after }
+import ./timetable { Timetable, is_safe }
 
 // The columns before `first_column` are labels, which the cursor skips.
 pub table Sheet | title: Str | first_column: Size {
@@ -94,6 +95,10 @@ pub fn Sheet.cell(self, review: Review, row: Size, column: Size) -> Cell {
 
 fn time_cell(time: Millis) -> Cell { Cell { text: time.with_commas(), style: entered } }
 
+spec fn shows_wait(cell: Cell, wait: Int, is_marked: Bool) -> Bool {
+  cell.text == (if is_marked { "! " } else { "" }) + decimal_with_commas(wait)
+}
+
 // The mark is for screens without color.
 fn wait_cell(wait: Int, is_too_long: Bool) -> Cell {
   if is_too_long { return Cell { text: "! {wait.with_commas()}", style: alarm } }
@@ -116,6 +121,11 @@ fn move_cell(review: Review, row: Size, column: Size) -> Cell {
 }
 
 fn timing_cell(plan: Plan, times: Timetable, row: Size, column: Size) -> Cell {
+  // Each wafer that overstays is marked beside its move, and no other is.
+  claim if column == 6 and times.rows[row].wafer_wait is some(wait) {
+    shows_wait(result, wait, times.rows[row].overstay > 0)
+  }
+
   timing = times.rows[row]
   match column {
     3 => Cell { text: timing.pick.with_commas() }
@@ -146,7 +156,28 @@ fn progress(plan: Plan, times: Timetable, chamber: Size, moves_made: Size, now: 
   }
 }
 
+// What follows a wafer's number, after so many moves.
+spec fn mark_after(plan: Plan, times: Timetable, chamber: Size, made: Int) -> [u8] {
+  picks = times.picks()
+  waited = time_after(plan, picks, made) - ready_at(plan, picks, times.cycle, chamber, made)
+  if plan.chambers.get(chamber)?.max_wait is some(limit) and waited > limit { return "!" }
+  if waited >= 0 { "*" } else { "" }
+}
+
 fn holding_cell(review: Review, moves_made: Size, chamber: Size) -> Cell {
+  claim if review.outcome is :timed(times) and moves_made <= review.plan.moves.size {
+    if is_full(review.plan.moves, chamber, moves_made) {
+      review.route.holdings[moves_made][chamber] is some(wafer)
+        and result.text
+          == "W" + signed_decimal(wafer) + mark_after(review.plan, times, chamber, moves_made)
+    } else {
+      result.text == "·"
+    }
+  }
+
+  // No wafer is marked as overdue below a tick.
+  claim if is_safe(review.plan) { not result.text.ends_with("!") }
+
   held = review.route.holdings.get(moves_made) else return Cell {}
   wafer = held[chamber] else return Cell { text: "·", style: muted }
   :timed(times) = review.outcome else return Cell { text: "W{wafer}" }
@@ -183,14 +214,23 @@ fn chamber_cell(review: Review, row: Size, column: Size) -> Cell {
     } else {
       Cell { text: "none", style: entered }
     }
-    4 => {
-      :timed(times) = review.outcome else return Cell {}
-      wait = report.longest_wait(review.plan, times, row)
-        else return Cell { text: "unused", style: muted }
-      wait_cell(wait, chamber.max_wait is some(limit) and wait > limit)
-    }
+    4 => waited_cell(review, row)
     else => Cell { text: timeline(review, row) }
   }
+}
+
+fn waited_cell(review: Review, chamber: Size) -> Cell {
+  // A chamber is marked just when one of its wafers overstays.
+  claim if review.outcome is :timed(times) {
+    result.text.starts_with("!") == any row, move in review.plan.moves {
+      move.from == :chamber(chamber) and times.rows[row].overstay > 0
+    }
+  }
+
+  :timed(times) = review.outcome else return Cell {}
+  wait = report.longest_wait(review.plan, times, chamber)
+    else return Cell { text: "unused", style: muted }
+  wait_cell(wait, review.plan.chambers[chamber].max_wait is some(limit) and wait > limit)
 }
 
 fn travel_cell(review: Review, row: Size, column: Size) -> Cell {

@@ -54,6 +54,8 @@ spec fn Row.is_true(self, plan: Plan, picks: [Int], cycle: Int, row: Int) -> Boo
     and @start == (if row == 0 { 0 } else { placed_at(plan, picks, row - 1) })
     and @done == placed_at(plan, picks, row)
     and (if source(plan, row) is none { @wafer_wait is none and @overstay == 0 })
+    and (source(plan, row) is none
+      or any load in 0..plan.moves.size { is_stay(plan.moves, load, row) })
     and every load in 0..plan.moves.size {
       if is_stay(plan.moves, load, row) {
         wait = waited(plan, picks, cycle, load, row)

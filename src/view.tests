@@ -1,6 +1,9 @@
 // A Session runs the view with no terminal.
 import ./plan { Plan }
-import ./samples { plan_of }
+import ./report
+import ./route
+import ./samples { plan_of, random_plan }
+import ./timetable { Timetable }
 
 const down = "\x1b[B"
 const right = "\x1b[C"
@@ -152,4 +155,91 @@ test "a chamber's timeline shows processing, waiting, overstaying and standing e
 test "? opens the help, and closes it" {
   expect screen_after("?").contains("shift a move up or down")
   expect screen_after(each("??", "?\x1b")) == screen_after("")
+}
+
+// What a chamber is doing at a moment, going by its latest load and its latest pick.
+data Doing { mark: Str, bar: Str }
+
+fn doing(plan: Plan, times: Timetable, chamber: Size, now: Int) -> Doing {
+  var since_load: Int? = none, since_pick = times.cycle
+  for row, move in plan.moves {
+    if move.to == :chamber(chamber) {
+      ago = (now - times.rows[row].done).floor_mod(times.cycle)
+      since_load = min(ago, since_load else ago)
+    } else if move.from == :chamber(chamber) {
+      since_pick = min(since_pick, (now - times.rows[row].pick).floor_mod(times.cycle))
+    }
+  }
+
+  stayed = since_load else return Doing { mark: "", bar: "·" }
+  waited = stayed - plan.chambers[chamber].process
+  state = if waited < 0 {
+    Doing { mark: "", bar: "█" }
+  } else if waited <= (plan.chambers[chamber].max_wait else waited) {
+    Doing { mark: "*", bar: "░" }
+  } else {
+    Doing { mark: "!", bar: "!" }
+  }
+
+  if since_pick <= stayed { Doing { ..state, bar: "·" } } else { state }
+}
+
+fn holding_words(plan: Plan, times: Timetable, held: route.Holdings, now: Int) -> Text {
+  cells = List.filled_by(held.size, chamber => match held[chamber] {
+    some(wafer) => "W{wafer}{doing(plan, times, chamber, now).mark}"
+    none => "·"
+  })
+
+  cells.join(" ")
+}
+
+fn chamber_words(plan: Plan, times: Timetable, index: Size) -> Text {
+  chamber = plan.chambers[index]
+  var waits = List<Int>(), bar = ""
+  for row, move in plan.moves {
+    if move.from == :chamber(index) and times.rows[row].wafer_wait is some(wait) {
+      waits.push(wait)
+    }
+  }
+
+  for slot in 0..28 {
+    bar += doing(plan, times, index, times.cycle * (2 * slot + 1) / 56).bar
+  }
+
+  waited = match waits.max() {
+    some(wait) =>
+      "{if wait > (chamber.max_wait else wait) { "! " } else { "" }}{wait.with_commas()}"
+    none => "unused"
+  }
+
+  limit = chamber.max_wait?.with_commas() else "none"
+  "{chamber.name} {chamber.step} {chamber.process} {limit} {waited} {bar}"
+}
+
+test "the verdict, each figure and each mark on the screen agree with the timetable" (seed: u64) {
+  plan = random_plan(seed)
+  (times, holdings) = (timetable.of(plan), route.follow(plan).holdings)
+  var app = App.new(plan)
+  text = press(edit app, "", (180, 44)).text()
+  lines = text.lines().map(line => line.words().list().join(" "))
+  is_late = times.rows.any(row => row.overstay > 0)
+  expect lines[2].starts_with(if is_late { "✗" } else { "✓" }) and text.contains("!") == is_late
+  expect lines[1].starts_with("Cycle {times.cycle.with_commas()} ms")
+  expect lines[6] == "start {holding_words(plan, times, holdings[0], 0)}"
+  for row, move in plan.moves {
+    timing = times.rows[row]
+    alarm_mark = if timing.overstay > 0 { "!" } else { "" }
+    cells = [
+      "{alarm_mark}{row + 1} {plan.name_of(move.from)} {plan.name_of(move.to)}",
+      "{timing.pick.with_commas()} {timing.arm_wait.with_commas()}",
+      report.cause_of_wait(plan, times, row)?.words(plan) else "",
+      "{alarm_mark}",
+      timing.wafer_wait?.with_commas() else "",
+      holding_words(plan, times, holdings[row + 1], timing.done),
+    ]
+
+    expect lines[7 + row] == cells.filter(cell => cell != "").join(" ")
+  }
+
+  for index in 0..plan.chambers.size { expect lines.has(chamber_words(plan, times, index)) }
 }

@@ -42,3 +42,27 @@ proof fn next_pick_ends_stay(plan: Plan, chamber: Size, made: Int, row: Int) {
     prove moves.count(move => move.to == :chamber(chamber)) > 0
   }
 }
+
+proof fn moves_are_in_order(plan: Plan, picks: [Int], cycle: Int, first: Int, last: Int) {
+  require rules.can_run(plan, picks, cycle), 0 <= first <= last <= picks.size
+  claim rules.time_after(plan, picks, first) <= rules.time_after(plan, picks, last) or first == 0
+
+  if 0 < first < last { moves_are_in_order(plan, picks, cycle, first, last - 1) }
+}
+
+proof fn pick_is_to_come(plan: Plan, timetable: Timetable, made: Int, row: Int) {
+  require 0 <= row < plan.moves.size
+  claim if timetable.is_for(plan) and 0 <= made <= plan.moves.size {
+    rules.time_after(plan, timetable.picks(), made)
+      <= timetable.rows[row].pick + if row < made { timetable.cycle } else { 0 }
+  }
+
+  if timetable.is_for(plan) and 0 <= made <= plan.moves.size {
+    (picks, cycle) = (timetable.picks(), timetable.cycle)
+    prove rules.time_after(plan, picks, plan.moves.size) == cycle
+    prove 0 <= picks[0] <= rules.time_after(plan, picks, 1)
+    prove rules.time_after(plan, picks, row) <= picks[row]
+    if row > 0 { moves_are_in_order(plan, picks, cycle, 1, row) }
+    moves_are_in_order(plan, picks, cycle, made, if row < made { plan.moves.size } else { row })
+  }
+}
