@@ -12,8 +12,42 @@ pub type Reason =
 // `rounding` is the part of the wait that's only there to make the cycle a whole number of ms.
 pub data Cause { reason: Reason?, rounding: Int }
 
+// The pick could be `rounding` sooner, and no more than that because of the reason.
+spec fn Cause.is_true(self, plan: Plan, timetable: Timetable, row: Int) -> Bool {
+  if not 0 <= row < min(plan.moves.size, timetable.rows.size) { return false }
+  (move, timing) = (plan.moves[row], timetable.rows[row])
+  0 <= @rounding <= timing.arm_wait
+    and (if timing.wafer_wait is some(wait) { @rounding <= wait })
+    and (if move.to is :chamber(target) and plan.chambers.get(target)?.max_wait is not none {
+      any unload in 0..plan.moves.size {
+        is_stay(plan.moves, row, unload) and @rounding <= spare_time(plan, timetable, row, unload)
+      }
+    })
+    and match @reason {
+      none => @rounding == timing.arm_wait
+      some(:processing(chamber)) => move.from == :chamber(chamber)
+        and @rounding < timing.arm_wait
+        and timing.wafer_wait == @rounding
+      some(:holding(chamber)) => move.to == :chamber(chamber)
+        and @rounding < timing.arm_wait
+        and plan.chambers.get(chamber)?.max_wait is not none
+        and any unload in 0..plan.moves.size {
+          is_stay(plan.moves, row, unload) and @rounding == spare_time(plan, timetable, row, unload)
+        }
+    }
+}
+
+// How much longer a stay's wafer could wait within its limit.
+spec fn spare_time(plan: Plan, timetable: Timetable, load: Int, unload: Int) -> Int {
+  limit = rules.source(plan, unload)?.max_wait else 0
+  max(limit - rules.waited(plan, timetable.picks(), timetable.cycle, load, unload), 0)
+}
+
 // Returns none if the arm doesn't wait in this row.
 pub fn cause_of_wait(plan: Plan, timetable: Timetable, row: Size) -> Cause? {
+  claim (result is none) == (timetable.rows[row].arm_wait == 0)
+  claim if timetable.is_for(plan) and result is some(cause) { cause.is_true(plan, timetable, row) }
+
   timing = timetable.rows[row]
   if timing.arm_wait == 0 { return none }
 
@@ -25,8 +59,9 @@ pub fn cause_of_wait(plan: Plan, timetable: Timetable, row: Size) -> Cause? {
   }
 
   if move.to is :chamber(target) and plan.chambers[target].max_wait is some(limit) {
-    wait = wait_in(timetable, next_pick(plan, move.to, row + 1))
-    spare = max(limit - wait, 0)
+    unload = next_pick(plan, move.to, row + 1)
+    proof load_begins_stay(plan, target, row, unload)
+    spare = max(limit - wait_in(timetable, unload), 0)
     if spare < cause.rounding { cause = Cause { reason: :holding(target), rounding: spare } }
   }
 

@@ -1,4 +1,6 @@
-import ./samples { Draw, plan_of }
+import ./plan { Millis }
+import ./robot { play }
+import ./samples { Draw, plan_of, random_plan }
 
 fn causes(plan: Plan) -> Text {
   times = timetable.of(plan)
@@ -23,6 +25,11 @@ test "a cycle of 185.5 ms is rounded up, and says where" {
   expect causes(plan) == "C process, -, A process, -, D process, rounding"
 }
 
+test "a wait can be for a process, and then for rounding" {
+  plan = plan_of("iA BC AB Co", [(1, 100, none), (2, 100, none), (3, 101, none)])
+  expect causes(plan) == "-, B process, A process, C process + 1 rounding"
+}
+
 test "each wait has a cause, and rounding is only ever a millisecond" (draw: Draw) {
   plan = draw.plan()
   times = timetable.of(plan) catch :takes_no_time { return }
@@ -31,6 +38,75 @@ test "each wait has a cause, and rounding is only ever a millisecond" (draw: Dra
     expect (cause is none) == (timing.arm_wait == 0)
     expect (cause?.rounding else 0) <= 1
   }
+}
+
+// The chambers whose wafers overstay for longer if one pick is made sooner, and the other picks
+// stay where they are. Returns none if that takes a wafer too early.
+fn hurry(plan: Plan, times: Timetable, row: Size, by: Int) -> List<Station>? {
+  var waits = times.rows.map(timing => timing.arm_wait)
+  waits[row] -= by
+  waits[(row + 1) % waits.size] += by
+  var harmed = List<Station>()
+  for at, timing in try play(plan, waits) {
+    if timing.overstay > times.rows[at].overstay { harmed.push(plan.moves[at].from) }
+  }
+
+  harmed
+}
+
+// The same plan, with every time so many times as long.
+fn scaled(plan: Plan, by: Int) -> Plan {
+  var slow = Plan { ..plan, pick: plan.pick * by, place: plan.place * by }
+  for trip, time in plan.travel { slow.travel[trip] = time * by }
+  for edit chamber in slow.chambers {
+    chamber.process *= by
+    chamber.max_wait = chamber.max_wait.map(ms => Millis(ms * by))
+  }
+
+  slow
+}
+
+fn check_causes(plan: Plan) {
+  times = timetable.of(plan) catch :takes_no_time { return }
+  for row, timing in times.rows {
+    cause = cause_of_wait(plan, times, row) else continue
+    expect hurry(plan, times, row, cause.rounding) is some([])
+    harm = hurry(plan, times, row, cause.rounding + 1)
+    move = plan.moves[row]
+    match cause.reason {
+      some(:processing(_)) => {
+        expect harm is none and cause.words(plan).starts_with("{plan.name_of(move.from)} process")
+      }
+      some(:holding(_)) => {
+        expect harm is some([station]) and station == move.to
+        expect cause.words(plan).starts_with("{plan.name_of(move.to)} limit")
+      }
+      none => expect cause.rounding == timing.arm_wait and cause.words(plan) == "rounding"
+    }
+
+    // Rounding is only blamed if a finer clock would give a shorter cycle.
+    if cause.rounding > 0 and times.late_rows().is_empty() {
+      expect cause.rounding < plan.moves.size
+      expect timetable.of(scaled(plan, 1000)).cycle < times.cycle * 1000
+    }
+  }
+}
+
+test "hurrying a pick breaks just the rule that its cause names" (seed: u64, draw: Draw) {
+  check_causes(random_plan(seed))
+  check_causes(draw.plan())
+}
+
+// These two lines of chambers make chains of waits that are two cycles long.
+test "so does hurrying a pick in a cycle that was rounded" {
+  (a, b, c, d) = (each(99, 100), each(60, 100, 101), each(100, 101), each(90, 101))
+  limit: Millis? = each(none, 0, 30)
+  check_causes(plan_of("Co BD AC iB Do iA", [
+    (1, a, limit),
+    (1, b, none),
+    (2, c, none),
+    (2, d, limit),
+  ]))
 }
 
 test "a wafer's finishing time carries across the boundary" {

@@ -43,6 +43,25 @@ proof fn next_pick_ends_stay(plan: Plan, chamber: Size, made: Int, row: Int) {
   }
 }
 
+proof fn load_begins_stay(plan: Plan, chamber: Size, load: Int, unload: Int) {
+  require 0 <= load < plan.moves.size,
+    chamber < plan.chambers.size,
+    plan.moves[load].to == :chamber(chamber)
+  require is_next_pick(plan.moves, :chamber(chamber), load + 1, unload)
+  claim if rules.is_valid_cycle(plan) { is_stay(plan.moves, load, unload) }
+
+  if rules.is_valid_cycle(plan) {
+    prove every start in 0..=1 {
+      wafers_in(chamber, start, plan.moves[..load + 1])
+        == wafers_in(chamber, start, plan.moves[..load]) + 1
+    }
+
+    prove is_full(plan.moves, chamber, load + 1)
+    prove last_load(plan.moves, chamber, load + 1) == load
+    next_pick_ends_stay(plan, chamber, load + 1, unload)
+  }
+}
+
 proof fn moves_are_in_order(plan: Plan, picks: [Int], cycle: Int, first: Int, last: Int) {
   require rules.can_run(plan, picks, cycle), 0 <= first <= last <= picks.size
   claim rules.time_after(plan, picks, first) <= rules.time_after(plan, picks, last) or first == 0
