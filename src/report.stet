@@ -146,9 +146,18 @@ pub fn longest_wait(plan: Plan, timetable: Timetable, chamber: Size) -> Int? {
 
 pub fn wafers_per_cycle(plan: Plan) -> Size { plan.moves.count(move => move.to == :output) }
 
-// This is rounded down, so that it never promises more than the tool makes.
+fn hundredths_per_hour(plan: Plan, cycle: Int) -> Int {
+  // It never promises more than the tool makes, and is less than a hundredth short.
+  claim if cycle > 0 {
+    made = plan.moves.count(move => move.to == :output) * 100 * 60 * 60 * 1000
+    result * cycle <= made < (result + 1) * cycle
+  }
+
+  wafers_per_cycle(plan) * 3_600_000 * 100 / cycle
+}
+
 pub fn wafers_per_hour(plan: Plan, timetable: Timetable) -> Text {
-  hundredths = wafers_per_cycle(plan) * 3_600_000 * 100 / timetable.cycle
+  hundredths = hundredths_per_hour(plan, timetable.cycle)
   "{(hundredths / 100).with_commas()}.{(hundredths % 100).zero_pad(2)}"
 }
 

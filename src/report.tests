@@ -136,3 +136,111 @@ test "the bottleneck is the slowest chamber, or else the arm" {
   quick = plan_of("Bo AB iA", [(1, 5, none), (2, 7, none)])
   expect bottleneck(quick, timetable.of(quick)) == "the arm"
 }
+
+// Without its limit, B could be loaded sooner.
+fn paced_by_limit(limit: Millis?) -> Plan {
+  chambers: List<(plan.Step, Millis, Millis?)> = [
+    (1, 68, none),
+    (2, 31, limit),
+    (2, 79, none),
+    (3, 68, none),
+    (3, 44, none),
+  ]
+  plan_of("CD AB iA Do BE AC iA Eo", chambers, travel: 2)
+}
+
+test "a limit that slows the cycle is named" {
+  (limited, free) = (paced_by_limit(7), paced_by_limit(none))
+  expect bottleneck(limited, timetable.of(limited)) == "A, B limit, C, D"
+  expect timetable.of(limited).cycle > timetable.of(free).cycle
+  check_pace(limited)
+}
+
+// The pick in row `to` is at least `gap` after the one in row `from`, so many cycles later.
+data Link { from: Size, to: Size, gap: Int, laps: Int, name: Text? }
+
+fn links_of(plan: Plan, times: Timetable) -> List<Link> {
+  var links = List<Link>()
+  rows = plan.moves.size
+  for row, move in plan.moves {
+    carry = plan.pick + plan.travel[(move.from, move.to)] + plan.place
+    next = (row + 1) % rows
+    gap = carry + (plan.travel.get((move.to, plan.moves[next].from)) else 0)
+    links.push(Link { from: row, to: next, gap, laps: Int(next == 0), name: none })
+
+    :chamber(index) = move.to else continue
+    chamber = plan.chambers[index]
+    var ahead = row + 1
+    while plan.moves[ahead % rows].from != move.to { ahead += 1 }
+    (unload, laps, stay) = (ahead % rows, ahead / rows, carry + chamber.process)
+    links.push(Link { from: row, to: unload, gap: stay, laps, name: chamber.name })
+
+    // A limit that can't be kept counts as the wait that it's stretched to.
+    limit = max(chamber.max_wait else continue, longest_wait(plan, times, index) else 0)
+    name = "{chamber.name} limit"
+    links.push(Link { from: unload, to: row, gap: -(stay + limit), laps: -laps, name })
+  }
+
+  links
+}
+
+// Names what's on each loop that begins with this path, and wouldn't fit in a shorter cycle.
+fn tight_loops(links: [Link], path: List<Link>, cycle: Int) -> List<Text> {
+  (first, at) = (path[0].from, path[path.size - 1].to)
+  if at == first {
+    if path.sum(link => link.gap - link.laps * (cycle - 1)) <= 0 { return [] }
+    names = Set.of(path.filter_map(link => link.name)).keys().sorted()
+    return [if names.is_empty() { "the arm" } else { names.join(", ") }]
+  }
+
+  if at < first or path.any(link => link.from == at) { return [] }
+  links.filter(link => link.from == at).flat_map(link => tight_loops(links, path + [link], cycle))
+}
+
+fn check_pace(plan: Plan) {
+  times = timetable.of(plan) catch :takes_no_time { return }
+  links = links_of(plan, times)
+  expect links
+    .flat_map(link => tight_loops(links, [link], times.cycle))
+    .has(bottleneck(plan, times))
+}
+
+test "what paces the cycle is on a loop of waits that rules out a shorter one" (
+  seed: u64,
+  draw: Draw,
+) {
+  check_pace(random_plan(seed, max_moves: 12))
+  check_pace(draw.plan())
+}
+
+test "speeding up all that isn't said to pace the cycle gains nothing" (seed: u64) {
+  var plan = random_plan(seed)
+  times = timetable.of(plan)
+  names = bottleneck(plan, times).split_text(", ").map(name => Text(name))
+  for index, chamber in copy plan.chambers {
+    if names.has("{chamber.name} limit") {
+      plan.chambers[index].max_wait =
+        max(chamber.max_wait else 0, longest_wait(plan, times, index) else 0)
+    } else {
+      plan.chambers[index].max_wait = none
+      if not names.has(chamber.name) { plan.chambers[index].process = 0 }
+    }
+  }
+
+  expect timetable.of(plan).cycle == times.cycle
+}
+
+test "the hourly output is the rate at which wafers go in, to a hundredth below" (
+  seed: u64,
+  longest: Millis,
+) {
+  plan = random_plan(seed, max_process: longest)
+  times = timetable.of(plan)
+  (whole, some(fraction)) = wafers_per_hour(plan, times).cut('.') else panic("it has a point")
+  expect fraction.size == 2
+  hundredths = (whole.replace(",", "") + fraction).to_int() else panic("it's a number")
+
+  // In 100 hours, `fed / cycle` wafers go in.
+  fed = plan.moves.count(move => move.from == :input) * 100 * 60 * 60 * 1000
+  expect hundredths * times.cycle <= fed < (hundredths + 1) * times.cycle
+}
