@@ -1,5 +1,5 @@
 import ./robot { play }
-import ./samples { Draw, plan_of }
+import ./samples { Draw, plan_of, random_plan }
 
 fn picks(timetable: Timetable) -> List<Int> { timetable.rows.map(row => row.pick) }
 fn arm_waits(timetable: Timetable) -> List<Int> { timetable.rows.map(row => row.arm_wait) }
@@ -116,4 +116,51 @@ test "the cycle is the shortest that a search of every timing finds" {
   timetable = of(plan)
   expected: Int? = if timetable.late_rows().is_empty() { timetable.cycle } else { none }
   expect shortest_by_search(plan, 20) == expected
+}
+
+// Orders timings as NOTES.md does: by which chambers overstay, then by how much, then by the cycle.
+type Rank = (List<Bool>, List<Int>, Int)
+
+fn rank(plan: Plan, rows: [Row]) -> Rank {
+  var worst = List.filled(plan.chambers.size, 0)
+  for row, move in plan.moves {
+    if move.from is :chamber(index) { worst[index] = max(worst[index], rows[row].overstay) }
+  }
+
+  (worst.map(ms => ms > 0), worst, rows[rows.size - 1].done)
+}
+
+// Tries every way for the arm to go on from these waits, and stand still for up to `left` more.
+fn best_by_search(plan: Plan, waits: List<Int>, left: Int) -> Rank? {
+  if waits.size == plan.moves.size { return rank(plan, try play(plan, waits)) }
+  List
+    .filled_by(left + 1, wait => best_by_search(plan, waits + [wait], left - wait))
+    .filter_map(found => found)
+    .min()
+}
+
+type Setup = (plan.Step, plan.Millis, plan.Millis?)
+
+// While the arm waits for step 2, either step 1's wafer or step 3's has to wait too.
+test "of two limits that can't both be kept, the one that's listed first is" {
+  first: Setup = (1, 2, each(0, 3, 4, 6))
+  slow: Setup = (2, 12, none)
+  last: Setup = (3, 1, each(0, 4, 5))
+  for plan in [
+    plan_of("Co BC AB iA", [first, slow, last], 1),
+    plan_of("Ao BA CB iC", [last, slow, first], 1),
+  ] {
+    expect best_by_search(plan, [], 10) == rank(plan, of(plan).rows)
+  }
+}
+
+test "no timing that a search finds keeps earlier limits, overstays less or is shorter" (
+  seed: u64,
+) {
+  plan = random_plan(seed, max_moves: 4, max_process: 24)
+  timetable = of(plan)
+
+  // Two tables in three, and nearly all in which a wafer overstays, are small enough to search.
+  if arm_waits(timetable).sum() > 14 { return }
+  expect best_by_search(plan, [], 16) == rank(plan, timetable.rows)
 }
