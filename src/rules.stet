@@ -205,3 +205,51 @@ pub spec fn keeps_limits(plan: Plan, picks: [Int], cycle: Int) -> Bool {
     }
   }
 }
+
+// For each chamber, the most by which one of its wafers waits beyond the limit, or 0.
+pub spec fn overstays(plan: Plan, picks: [Int], cycle: Int) -> [Int] {
+  claim result.size == plan.chambers.size
+  claim every chamber, most in result {
+    most == worst_overstay(plan, picks, cycle, chamber, plan.moves.size)
+  }
+
+  range_list(0, plan.chambers.size)
+    .map(chamber => worst_overstay(plan, picks, cycle, chamber, plan.moves.size))
+}
+
+// This looks at the picks in the first `rows` moves.
+pub spec fn worst_overstay(plan: Plan, picks: [Int], cycle: Int, chamber: Int, rows: Int) -> Int {
+  claim result >= 0
+
+  if not 0 < rows <= plan.moves.size { return 0 }
+  (unload, earlier) = (rows - 1, worst_overstay(plan, picks, cycle, chamber, rows - 1))
+  if plan.moves[unload].from is :chamber(index)
+      and index == chamber
+      and source(plan, unload)?.max_wait is some(limit) {
+    max(earlier, waited(plan, picks, cycle, last_load(plan.moves, index, unload), unload) - limit)
+  } else {
+    earlier
+  }
+}
+
+// Compares two timings by their overstays and their cycles.
+pub spec fn is_no_worse(ours: [Int], our_cycle: Int, theirs: [Int], their_cycle: Int) -> Bool {
+  count = ours.size
+  theirs.size == count
+    // They can only keep a limit that we break by breaking an earlier one that we keep.
+    and (every at in 0..count {
+      if ours[at] > 0 and every other in 0..at { ours[other] > 0 or theirs[other] == 0 } {
+        theirs[at] > 0
+      }
+    })
+    // If they keep the limits that we keep, they can only overstay less at an earlier chamber's
+    // cost.
+    and (every at in 0..count {
+      if every other in 0..count {
+        (other >= at and ours[other] > 0) or theirs[other] <= ours[other]
+      } {
+        ours[at] <= theirs[at]
+      }
+    })
+    and if every at in 0..count { theirs[at] <= ours[at] } { our_cycle <= their_cycle }
+}

@@ -5,11 +5,12 @@
 import ./plan { Move, Plan, Station }
 import ./route
 import ./rules {
-  arrives_at, can_run, has_trips, is_stay, keeps_limits, placed_at, source, trip_time, waited,
+  arrives_at, can_run, has_trips, is_stay, is_no_worse, keeps_limits, overstays, placed_at, source,
+  trip_time, waited,
 }
 import ./solver { Constraint, Origin, Solution, are_met }
 
-part proofs/timetable
+part proofs/limits, proofs/timetable
 
 // Why a plan has no timetable.
 pub type Obstacle = route(route.Fault) | no_travel(from: Station, to: Station) | takes_no_time
@@ -85,6 +86,19 @@ pub spec fn is_safe(plan: Plan) -> Bool {
   }
 }
 
+pub spec fn is_best(plan: Plan, picks: [Int], cycle: Int) -> Bool {
+  every other: Solution {
+    if other.period >= 0 and can_run(plan, other.times, other.period) {
+      is_no_worse(
+        overstays(plan, picks, cycle),
+        cycle,
+        overstays(plan, other.times, other.period),
+        other.period,
+      )
+    }
+  }
+}
+
 pub fn of(plan: Plan) -> Timetable {
   claim succeeds == rules.can_be_timed(plan)
   claim (succeeds and result.is_on_time()) == is_safe(plan)
@@ -115,11 +129,13 @@ pub fn of(plan: Plan) -> Timetable {
     }
   }
 
+  // If they can't all be kept, the first chambers keep theirs, and the rest overstay the least.
+  claim if succeeds { is_best(plan, result.picks(), result.cycle) }
+
   if route.follow(plan).fault is some(fault) { fail Obstacle.route(fault) }
   legs = legs_of(plan)
-  var limits = limits_of(plan)
-  spec wanted = limits
-  solution = solve(legs, limits) else relax(legs, edit limits)
+  wanted = limits_of(plan)
+  solution = best_timing(plan, legs, wanted)
   proof legs_follow_rules(plan, legs, wanted, solution.times, solution.period)
   proof time_needs_a_cycle(plan, legs, solution.times, solution.period)
   prove if every row in 0..legs.size { not rules.takes_time(plan, row) } {
@@ -145,6 +161,7 @@ pub fn of(plan: Plan) -> Timetable {
   }
 
   proof rows_are_true(plan, legs, wanted, solution, timetable)
+  proof rows_overstay_alike(plan, legs, solution, timetable)
   timetable
 }
 
@@ -166,63 +183,132 @@ pub fn Timetable.late_rows(self) -> List<Size> {
   late
 }
 
-fn solve(legs: [Leg], limits: Limits) -> Solution? {
-  proved require are_linked(legs)
-  claim if result is some(found) {
-    found.period >= 0
-      and runs(legs, found.times, found.period)
-      and keeps(legs, limits, found.times, found.period)
-  }
-
+fn best_timing(plan: Plan, legs: [Leg], wanted: Limits) -> Solution {
+  proved require are_legs_of(plan, legs) and are_limits_of(plan, wanted)
+  claim can_use(plan, result) and is_best(plan, result.times, result.period)
   claim every other: Solution {
     if other.period >= 0
         and runs(legs, other.times, other.period)
-        and keeps(legs, limits, other.times, other.period) {
-      result is some(found) and found.period <= other.period
+        and keeps(legs, wanted, other.times, other.period) {
+      keeps(legs, wanted, result.times, result.period) and result.period <= other.period
     }
   }
 
+  proof fits_by_legs(plan, legs, wanted)
+  found = solve(plan, legs, wanted) else return relax(plan, legs)
+  proof no_overstay_is_best(plan, wanted, found)
+  found
+}
+
+// The limits may be looser than the plan's own.
+fn solve(plan: Plan, legs: [Leg], limits: Limits) -> Solution? {
+  proved require are_legs_of(plan, legs) and are_no_tighter(plan, limits)
+  claim if result is some(found) { is_shortest(plan, limits, found) }
+  claim if result is none {
+    every other: Solution { not fits(plan, limits, other) }
+  }
+
+  proof fits_by_legs(plan, legs, limits)
   solver.solve(legs.size, constraints(legs, limits))
 }
 
 // For limits that can't all be kept. Keeps each that fits with the ones before it, and then raises
 // each of the others by as little as it can.
-fn relax(legs: [Leg], edit limits: Limits) -> Solution {
-  proved require are_linked(legs)
-  claim result.period >= 0 and runs(legs, result.times, result.period)
+fn relax(plan: Plan, legs: [Leg]) -> Solution {
+  proved require are_legs_of(plan, legs)
+  claim can_use(plan, result) and is_best(plan, result.times, result.period)
 
-  wanted = copy limits
-  limits = List.filled(wanted.size, none)
-  var best = solve(legs, limits) else panic("without limits, a long enough cycle always fits")
-  for chamber, limit in wanted {
-    if limit is some(ms) { _ = tighten(legs, chamber, ms, edit limits, edit best) }
+  var limits: Limits = List.filled(plan.chambers.size, none)
+  var best = solve(plan, legs, limits) else panic("without limits, a long enough cycle always fits")
+  for index, chamber in plan.chambers {
+    invariant is_shortest(plan, limits, best) and are_kept_in_order(plan, limits, index)
+
+    spec before = limits
+    if chamber.max_wait is some(ms) { _ = tighten(plan, legs, index, ms, edit limits, edit best) }
+    proof one_more_kept(plan, before, limits, index)
   }
 
-  for chamber, limit in wanted {
-    if limit is some(ms) and limits[chamber] is none {
-      // No wafer waits for longer than a cycle.
-      var too_short = ms, enough = best.period + 1
-      while enough - too_short > 1 {
-        middle = (too_short + enough) / 2
-        if tighten(legs, chamber, middle, edit limits, edit best) {
-          enough = middle
-        } else {
-          too_short = middle
-        }
-      }
+  spec kept = limits
+  for index, chamber in plan.chambers {
+    invariant is_shortest(plan, limits, best) and are_stretched_least(plan, kept, limits, index)
+
+    spec before = limits
+    if chamber.max_wait is some(ms) and limits[index] is none {
+      proof still_breaks(plan, kept, limits, index)
+      stretch(plan, legs, index, ms, edit limits, edit best)
     }
+
+    proof one_more_stretched(plan, kept, before, limits, index)
   }
 
+  proof least_stretch_is_best(plan, kept, limits, best)
   best
 }
 
+// Gives a chamber that can't keep a limit of `ms` the shortest that it can keep.
+fn stretch(
+  plan: Plan,
+  legs: [Leg],
+  chamber: Size,
+  ms: Int,
+  edit limits: Limits,
+  edit best: Solution,
+) {
+  proved require are_legs_of(plan, legs) and is_shortest(plan, limits, best)
+  proved require chamber < limits.size
+    and limits[chamber] is none
+    and plan.chambers[chamber].max_wait is some(entered)
+    and entered == ms
+  proved require must_overstay(plan, limits, chamber, 1)
+  claim is_shortest(plan, limits, best) and differ_only_at(old limits, limits, chamber)
+  claim limits[chamber] is some(limit)
+    and limit > ms
+    and must_overstay(plan, old limits, chamber, limit - ms)
+
+  // No wafer waits for longer than a cycle.
+  spec start = best
+  proof waits_fit_in_cycle(plan, legs, best.times, best.period, chamber, legs.size)
+  var too_short = ms, enough = best.period + 1
+  while enough - too_short > 1 {
+    invariant is_shortest(plan, limits, best) and differ_only_at(old limits, limits, chamber)
+    invariant ms <= too_short < enough
+      and must_overstay(plan, old limits, chamber, too_short + 1 - ms)
+    invariant if limits[chamber] is some(limit) {
+      limit == enough
+    } else {
+      enough == start.period + 1
+    }
+
+    middle = (too_short + enough) / 2
+    if tighten(plan, legs, chamber, middle, edit limits, edit best) {
+      enough = middle
+    } else {
+      too_short = middle
+    }
+  }
+}
+
 // Sets one chamber's limit and updates the best timing, unless no timing would be left.
-fn tighten(legs: [Leg], chamber: Size, ms: Int, edit limits: Limits, edit best: Solution) -> Bool {
-  proved require are_linked(legs) and best.period >= 0 and runs(legs, best.times, best.period)
-  claim best.period >= 0 and runs(legs, best.times, best.period)
+fn tighten(
+  plan: Plan,
+  legs: [Leg],
+  chamber: Size,
+  ms: Int,
+  edit limits: Limits,
+  edit best: Solution,
+) -> Bool {
+  proved require are_legs_of(plan, legs) and is_shortest(plan, limits, best)
+  proved require chamber < plan.chambers.size
+    and plan.chambers[chamber].max_wait is some(entered)
+    and entered <= ms
+  claim is_shortest(plan, limits, best) and differ_only_at(old limits, limits, chamber)
+  claim if result { limits[chamber] == ms } else { limits[chamber] == (old limits)[chamber] }
+  claim if not result {
+    must_overstay(plan, old limits, chamber, ms + 1 - entered_limit(plan, chamber))
+  }
 
   before = replace(edit limits[chamber], ms)
-  best = solve(legs, limits) else {
+  best = solve(plan, legs, limits) else {
     limits[chamber] = before
     return false
   }

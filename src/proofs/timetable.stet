@@ -106,12 +106,9 @@ proof fn only_stay(plan: Plan, legs: [Leg], times: [Int], period: Int, row: Int)
   }
 }
 
-proof fn legs_follow_rules(plan: Plan, legs: [Leg], limits: [Int?], times: [Int], period: Int) {
-  require are_legs_of(plan, legs), are_limits_of(plan, limits)
+proof fn legs_run_by_rules(plan: Plan, legs: [Leg], times: [Int], period: Int) {
+  require are_legs_of(plan, legs)
   claim can_run(plan, times, period) == runs(legs, times, period)
-  claim if times.size == legs.size {
-    keeps_limits(plan, times, period) == keeps(legs, limits, times, period)
-  }
 
   if times.size == legs.size {
     prove every row in 0..legs.size {
@@ -120,7 +117,18 @@ proof fn legs_follow_rules(plan: Plan, legs: [Leg], limits: [Int?], times: [Int]
           if is_stay(plan.moves, load, row) { waited(plan, times, period, load, row) >= 0 }
         })
     }
+  }
+}
 
+proof fn legs_follow_rules(plan: Plan, legs: [Leg], limits: [Int?], times: [Int], period: Int) {
+  require are_legs_of(plan, legs), are_limits_of(plan, limits)
+  claim can_run(plan, times, period) == runs(legs, times, period)
+  claim if times.size == legs.size {
+    keeps_limits(plan, times, period) == keeps(legs, limits, times, period)
+  }
+
+  legs_run_by_rules(plan, legs, times, period)
+  if times.size == legs.size {
     prove every row in 0..legs.size {
       row_keeps(legs, limits, times, period, row) == every load in 0..legs.size {
         if is_stay(plan.moves, load, row) and source(plan, row)?.max_wait is some(limit) {
