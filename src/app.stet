@@ -4,6 +4,7 @@ import ./grid { Cursor }
 import ./plan { Plan }
 import ./review { Review }
 import ./rows
+import ./rules { stations_exist }
 import ./sheets { Sheet }
 
 pub type Mode = browsing | typing(Field) | confirming_quit | confirming_overwrite | reading_help
@@ -15,7 +16,8 @@ pub type Request = save | overwrite | save_and_quit | export
 pub data Notice { text: Text, is_error: Bool = false }
 
 // A plan that undo or redo can go to, with the place where it was changed.
-data Version { plan: Frozen<Plan>, sheet: Sheet, cursor: Cursor }
+type Version { plan: Frozen<Plan>, sheet: Sheet, cursor: Cursor }
+  claim stations_exist(@plan)
 
 pub type App {
   // This is frozen because the whole App is copied at each key.
@@ -32,6 +34,8 @@ pub type App {
 }
 
 pub fn App.new(take plan: Plan) -> App {
+  proved require stations_exist(plan)
+
   review = Frozen.of(Review.new(plan))
   var app = App {
     saved: review,
@@ -167,6 +171,8 @@ pub fn App.fill_travel(edit self) {
 
 // Every edit comes through here, so that it can be undone.
 fn App.change_to(edit self, take changed: Plan) {
+  proved require stations_exist(changed)
+
   if changed == @review.plan { return }
   @past.push(Version { plan: Frozen.of(@review.plan), sheet: @sheet, cursor: @cursor() })
   @future.clear()
@@ -174,6 +180,8 @@ fn App.change_to(edit self, take changed: Plan) {
 }
 
 fn App.show_plan(edit self, take plan: Plan) {
+  proved require stations_exist(plan)
+
   @review = Frozen.of(Review.new(plan))
   @confine_cursors()
 }

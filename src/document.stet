@@ -3,6 +3,7 @@ import json { Json }
 import system
 import ./fields
 import ./plan { Chamber, Millis, Move, Plan, Station, Step }
+import ./rules { stations_exist }
 
 data Document {
   chambers: List<SavedChamber>,
@@ -46,6 +47,8 @@ pub fn encode(plan: Plan) -> Text {
 
 // An unknown field is refused, since a misspelled max_wait_ms would otherwise drop a limit.
 pub fn decode(bytes: [u8]) -> Plan {
+  claim if succeeds { stations_exist(result) }
+
   document = json.decode_strict<Document>(bytes) catch e { fail Invalid { reason: "{e}" } }
   var plan = Plan { pick: document.pick_ms, place: document.place_ms }
   for saved in document.chambers {

@@ -1,6 +1,7 @@
 // The cells that can be typed into, and how what's typed is read.
 import unicode
 import ./plan { Millis, Plan, Station, Step }
+import ./rules { exists_in, stations_exist }
 
 pub type Field =
   | pickup(row: Size)
@@ -39,6 +40,9 @@ pub fn Field.label(self, plan: Plan) -> Text {
 }
 
 pub fn Field.enter(self, edit plan: Plan, typed: Str) {
+  require if self is :travel(from, to) { plan.has(from) and plan.has(to) } else { true }
+  claim if stations_exist(old plan) { stations_exist(plan) }
+
   text = unicode.trim(typed)
   match self {
     :pickup(row) => plan.moves[row].from = read_station(plan, text)
@@ -80,6 +84,8 @@ pub fn check_name(plan: Plan, name: Str, chamber: Size) {
 
 // Takes a whole name, or enough of its beginning to tell it from the others.
 fn read_station(plan: Plan, text: Str) -> Station {
+  claim if succeeds { exists_in(plan, result) }
+
   key = unicode.name_key(text)
   alike =
     plan.stations().filter(station => unicode.name_key(plan.name_of(station)).starts_with(key))

@@ -1,6 +1,8 @@
 // What the engineer enters: the chambers, the arm's moves and the times. Everything else is derived
 // from a Plan.
 
+import ./rules { exists_in, stations_exist }
+
 // A time that's typed into a cell. The top is over eleven days, and keeps sums far from overflow.
 pub type Millis = Int where 0 <= it <= 999_999_999
 pub type Step = Int where 1 <= it <= 999_999_999
@@ -27,6 +29,12 @@ pub data Plan {
   place: Millis = 0,
 }
 
+pub fn Plan.has(self, station: Station) -> Bool {
+  claim result == exists_in(self, station)
+
+  if station is :chamber(index) { index < @chambers.size } else { true }
+}
+
 pub fn Plan.name_of(self, station: Station) -> Text {
   match station {
     :input => "In"
@@ -47,6 +55,8 @@ pub fn Plan.station_at(self, position: Size) -> Station {
 }
 
 pub fn Plan.stations(self) -> List<Station> {
+  claim every station in result { exists_in(self, station) }
+
   List.filled_by(@chambers.size + 2, position => @station_at(position))
 }
 
@@ -56,6 +66,8 @@ pub fn Plan.travel_time(self, from: Station, to: Station) -> Millis? {
 
 // Three chambers in a row, which the arm empties from the last to the first.
 pub fn example() -> Plan {
+  claim stations_exist(result)
+
   var plan = Plan {
     chambers: [
       Chamber { name: "Etch", step: 1, process: 60_000, max_wait: 10_000 },

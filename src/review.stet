@@ -12,6 +12,8 @@ pub type Review {
   pub readonly route: Route,
   pub readonly outcome: Outcome,
 }
+  claim rules.stations_exist(@plan)
+
   // What's derived always belongs to this plan.
   claim @route == route.follow(@plan)
   claim match @outcome {
@@ -23,6 +25,7 @@ pub type Review {
   }
 
 pub fn Review.new(take plan: Plan) -> Review {
+  proved require rules.stations_exist(plan)
   claim identical(result.plan, old plan)
 
   outcome = Outcome.timed(timetable.of(plan)) catch obstacle { Outcome.blocked(obstacle) }

@@ -2,9 +2,12 @@
 import ./fields
 import ./plan { Chamber, Millis, Move, Plan, Station, Step }
 import ./route
+import ./rules { exists_in, stations_exist }
 
 // The new move takes the wafer that was just placed on to its next step, or else fetches a new one.
 pub fn insert_move(edit plan: Plan, row: Size) {
+  claim if stations_exist(old plan) { stations_exist(plan) }
+
   from: Station = if row > 0 and plan.moves[row - 1].to is :chamber(index) {
     :chamber(index)
   } else {
@@ -18,6 +21,8 @@ pub fn insert_move(edit plan: Plan, row: Size) {
 
 // The new chamber does a new last step. If there's no step number left, it shares the last.
 pub fn add_chamber(edit plan: Plan) {
+  claim if stations_exist(old plan) { stations_exist(plan) }
+
   end = route.step_of(plan, :output)
   step = Step.of(end) else Step(end - 1)
   var number = plan.chambers.size + 1
@@ -32,6 +37,8 @@ fn is_free(plan: Plan, name: Str) -> Bool {
 
 // The chamber's moves and travel times go with it.
 pub fn remove_chamber(edit plan: Plan, removed: Size) {
+  claim if stations_exist(old plan) { stations_exist(plan) }
+
   _ = plan.chambers.remove(removed)
   plan.moves = plan.moves.filter_map(move => {
     Move { from: try renumbered(move.from, removed), to: try renumbered(move.to, removed) }
@@ -52,6 +59,8 @@ fn renumbered(station: Station, removed: Size) -> Station? {
 
 // Gives this time to every trip that has none.
 pub fn fill_travel(edit plan: Plan, time: Millis) {
+  claim if stations_exist(old plan) { stations_exist(plan) }
+
   stations = plan.stations()
   for from in stations {
     for to in stations {
@@ -62,6 +71,8 @@ pub fn fill_travel(edit plan: Plan, time: Millis) {
 
 // After Out comes In again.
 pub fn next_station(plan: Plan, station: Station) -> Station {
+  claim exists_in(plan, result)
+
   match station {
     :input => plan.station_at(1)
     :chamber(index) => plan.station_at(index + 2)

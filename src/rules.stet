@@ -2,6 +2,16 @@
 // none of it.
 import ./plan { Chamber, Move, Plan, Station }
 
+pub spec fn exists_in(plan: Plan, station: Station) -> Bool {
+  if station is :chamber(index) { index < plan.chambers.size }
+}
+
+// No move or travel time names a chamber that isn't there.
+pub spec fn stations_exist(plan: Plan) -> Bool {
+  (every move in plan.moves { exists_in(plan, move.from) and exists_in(plan, move.to) })
+    and every trip, _ in plan.travel { exists_in(plan, trip.0) and exists_in(plan, trip.1) }
+}
+
 pub spec fn is_next_step(plan: Plan, move: Move) -> Bool {
   match (move.from, move.to) {
     (:input, :chamber(to)) => step(plan, to) == 1
