@@ -35,9 +35,41 @@ fn is_free(plan: Plan, name: Str) -> Bool {
   true
 }
 
+// `now` is the station that was `before`, until a chamber was removed.
+spec fn is_same_station(now: Station, before: Station, removed: Int) -> Bool {
+  if now is :chamber(index) {
+    before is :chamber(was) and was == if index < removed { index } else { index + 1 }
+  } else {
+    now == before
+  }
+}
+
+spec fn moves_without(moves: [Move], chamber: Size) -> [Move] {
+  moves.filter(move => move.from != :chamber(chamber) and move.to != :chamber(chamber))
+}
+
+spec fn are_same_moves(now: [Move], before: [Move], removed: Int) -> Bool {
+  now.size == before.size and every row, move in now {
+    is_same_station(move.from, before[row].from, removed)
+      and is_same_station(move.to, before[row].to, removed)
+  }
+}
+
 // The chamber's moves and travel times go with it.
 pub fn remove_chamber(edit plan: Plan, removed: Size) {
   claim if stations_exist(old plan) { stations_exist(plan) }
+  claim plan.chambers == (old plan).chambers.without(removed)
+  claim plan.pick == (old plan).pick and plan.place == (old plan).place
+
+  // Every other move and travel time is kept, with the chambers that it had.
+  claim are_same_moves(plan.moves, moves_without((old plan).moves, removed), removed)
+  claim every now: (Station, Station) {
+    every before: (Station, Station) {
+      if is_same_station(now.0, before.0, removed) and is_same_station(now.1, before.1, removed) {
+        plan.travel.get(now) == (old plan).travel.get(before)
+      }
+    }
+  }
 
   _ = plan.chambers.remove(removed)
   plan.moves = plan.moves.filter_map(move => {
