@@ -106,6 +106,15 @@ test "an export never replaces the table" with scenarios {
   })
 }
 
+test "an export doesn't take the name of a table that hasn't been saved yet" with scenarios {
+  scenarios.run(main, autostart: false, () => {
+    app = start(each("t.json --export t.json", "t.json --export ./t.json", "--export ./moves.json"))
+    press(app, "x", "would replace the table")
+    expect read_file("t.json") is none and read_file("moves.json") is none
+    expect exit_code(app, "q") == 0
+  })
+}
+
 test "changes survive a signal, in a file of their own" with scenarios {
   scenarios.run(main, autostart: false, () => {
     write_file("t.unsaved-1.json", "from an earlier run")

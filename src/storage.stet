@@ -43,9 +43,9 @@ pub fn stem(table: Path) -> Text {
 
 pub fn export_to(target: Path, table: Path, plan: Plan) {
   text = export.sequence(plan)
-  if target.display() == table.display() or io.is_same_file(target, table) {
-    fail WouldReplaceTable {}
-  }
+
+  // Only is_within knows a table that hasn't been saved yet, and only is_same_file a hard link.
+  if io.is_within(target, table) or io.is_same_file(target, table) { fail WouldReplaceTable {} }
 
   io.save(target, text)
 }
