@@ -23,6 +23,9 @@ Options is cli.Cli { file as "FILE", export as "--export CSV" }
 
 type State { app: App, file: TableFile }
 
+// Nothing else writes a file.
+claim never uses files except [files.read, TableFile.save, storage.export_to, storage.rescue]
+
 // How long the program has to finish after a signal such as SIGTERM.
 const time_to_stop = 5s
 
@@ -56,6 +59,8 @@ fn save(edit state: State, path: Path, overwrites: Bool) -> Bool {
 }
 
 fn export_sequence(edit app: App, path: Path, target: Path) {
+  claim before storage.export_to(_, _, exported) { identical(exported, (old app).review.plan) }
+
   storage.export_to(target, path, app.review.plan) catch e {
     return app.refuse(match e {
       NotSafe(_) => "Not exported: mend the problem at the top first."
@@ -68,6 +73,8 @@ fn export_sequence(edit app: App, path: Path, target: Path) {
 }
 
 fn serve(edit state: State, request: Request, path: Path, target: Path) {
+  claim before TableFile.save(_, _, _, overwrites) { overwrites == (request == :overwrite) }
+
   match request {
     :save => _ = save(edit state, path, false)
     :overwrite => _ = save(edit state, path, true)

@@ -77,6 +77,23 @@ test "of two copies that save at once, one is told, and may then overwrite" with
   })
 }
 
+test "another program's changes stay until o is pressed, however the save was asked for"
+    with scenarios {
+  scenarios.run(main, autostart: false, () => {
+    app = start("t.json")
+    if each(false, true) { press(app, "s", "Saved t.json") }
+    write_file("t.json", "someone else's")
+    press(app, "\tll7\r{each("s", "qy")}", "Something else has changed the file")
+    app.type_text("\x1b")
+    expect becomes_true(5s, () => not screen(app).contains("Something else"))
+    expect read_file("t.json") == "someone else's" and screen(app).contains("(changed)")
+
+    press(app, "s", "Something else has changed the file")
+    press(app, "o", "Saved t.json")
+    expect etch_time("t.json") == 7 and exit_code(app, "q") == 0
+  })
+}
+
 test "a save that fails doesn't quit" with scenarios {
   scenarios.run(main, autostart: false, () => {
     app = start("t.json")

@@ -42,6 +42,11 @@ pub fn stem(table: Path) -> Text {
 }
 
 pub fn export_to(target: Path, table: Path, plan: Plan) {
+  // All that's written is this plan's sequence, and success means that it was.
+  claim before io.save(_, written) { export.sequence(plan) returns text and written == text }
+  claim never uses files except [files.read, io.save]
+  claim if succeeds { io.save returned _ }
+
   text = export.sequence(plan)
 
   // Only is_within knows a table that hasn't been saved yet, and only is_same_file a hard link.
@@ -52,6 +57,8 @@ pub fn export_to(target: Path, table: Path, plan: Plan) {
 
 // Saves a plan that there was no chance to ask about, under a name that's free. Returns that name.
 pub fn rescue(table: Path, plan: Plan) -> Path {
+  claim never uses files except [io.save_new]
+
   var number = 1
   loop {
     path: Path = "./{stem(table)}.unsaved-{number}.json"
