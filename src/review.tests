@@ -1,4 +1,4 @@
-import ./samples { plan_of }
+import ./samples { plan_of, random_plan }
 
 fn problem_with(moves: Str) -> Text? {
   Review.new(plan_of(moves, [(1, 5, none), (2, 7, none)])).problem()
@@ -53,4 +53,45 @@ test "a wafer that's kept where it is for the next chamber's sake says so" {
   review = Review.new(plan_of("Co BC AB iA", [(1, 20, none), (2, 60, 0), (3, 200, none)]))
   expect review.explain(2)
     == "Runs from 50 to 210. Waits 140 ms for B's wait limit. The wafer is ready at 20, while the arm is on move 1."
+}
+
+test "a wafer's wait may begin in its own move, and a wait may be for rounding" {
+  expect Review.new(plan_of("Ao iA Bo iB", [(1, 45, none), (1, 0, none)])).explain(0)
+    == "Runs from 0 to 20. The wafer is ready at 5, while the arm is on its way."
+  held = Review.new(plan_of("iA AB Co BC", [(1, 30, none), (2, 40, 0), (3, 200, none)]))
+  expect held.explain(1)
+    .ends_with("for B's wait limit. The wafer is ready at 50, and is held there.")
+  chambers: List<(plan.Step, plan.Millis, plan.Millis?)> = [
+    (1, 100, none),
+    (1, 100, none),
+    (2, 101, none),
+    (2, 100, none),
+  ]
+  expect Review.new(plan_of("Co BD AC iB Do iA", chambers))
+    .explain(5)
+    .ends_with("Waits 1 ms to make the cycle a whole number of ms.")
+}
+
+test "a cycle that takes no time, or starts empty, says so" {
+  expect Review.new(plan_of("iA Ao", [(1, 0, none)], travel: 0)).problem()
+    == "Every time in this cycle is 0."
+  expect Review.new(plan_of("iA Ao", [(1, 5, none)])).explain_start()
+    == "Every chamber starts empty."
+}
+
+test "a waiting wafer's story names the move in which it was finished" (seed: u64) {
+  review = Review.new(random_plan(seed))
+  :timed(times) = review.outcome else panic("a random plan is valid")
+  for row, timing in times.rows {
+    wait = timing.wafer_wait else 0
+    expect review.explain(row).contains("is ready at") == (wait > 0)
+    if wait == 0 { continue }
+    is_earlier = wait > timing.pick
+    ready = timing.pick - wait + if is_earlier { times.cycle } else { 0 }
+    busy = times.rows.find_where(other => other.start <= ready < other.done) else panic("no gaps")
+    when = "ready at {ready.with_commas()}{if is_earlier { " in the last cycle" } else { "" }}, "
+    expect review.explain(row).contains(when)
+    expect review.explain(row).ends_with("{when}while the arm is on move {busy + 1}.")
+      == (busy != row)
+  }
 }
