@@ -50,6 +50,7 @@ fn write(plan: Plan, times: Timetable) -> Text {
   spec var table: List<List<Text>> = [titles]
   holdings = route.follow(plan).holdings
   for moves_made, held in holdings {
+    // `table` is the rows that the writer has been given.
     invariant has_written(writer, table) and table.size == moves_made + 1
     invariant is_header(table[0], plan)
     invariant every made in 0..moves_made {

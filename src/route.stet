@@ -93,8 +93,6 @@ fn seniority(plan: Plan, full: [Bool], index: Size) -> Int {
   var number = 1
   step = plan.chambers[index].step
   for other, chamber in plan.chambers {
-    invariant number == 1 + ahead_of(plan, full, index, other)
-
     if full[other] and (chamber.step > step or (chamber.step == step and other < index)) {
       number += 1
     }

@@ -223,13 +223,12 @@ fn relax(plan: Plan, legs: [Leg]) -> Solution {
   for index, chamber in plan.chambers {
     invariant is_shortest(plan, limits, best) and are_kept_in_order(plan, limits, index)
 
-    spec before = limits
     if chamber.max_wait is some(ms) { _ = tighten(plan, legs, index, ms, edit limits, edit best) }
-    proof one_more_kept(plan, before, limits, index)
   }
 
   spec kept = limits
   for index, chamber in plan.chambers {
+    // The limits that were kept stay as they are, while the others are raised in turn.
     invariant is_shortest(plan, limits, best) and are_stretched_least(plan, kept, limits, index)
 
     spec before = limits

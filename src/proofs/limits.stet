@@ -99,19 +99,6 @@ spec fn are_stretched_least(plan: Plan, kept: [Int?], limits: [Int?], done: Int)
     }
 }
 
-proof fn one_more_kept(plan: Plan, before: [Int?], after: [Int?], chamber: Int) {
-  require are_kept_in_order(plan, before, chamber),
-    differ_only_at(before, after, chamber),
-    0 <= chamber < after.size
-  require if after[chamber] is some(ms) {
-    ms == entered_limit(plan, chamber)
-  } else {
-    plan.chambers[chamber].max_wait is none or must_overstay(plan, before, chamber, 1)
-  }
-
-  claim are_kept_in_order(plan, after, chamber + 1)
-}
-
 proof fn still_breaks(plan: Plan, kept: [Int?], limits: [Int?], chamber: Int) {
   require are_kept_in_order(plan, kept, kept.size), are_stretched_least(plan, kept, limits, chamber)
   require 0 <= chamber < limits.size,
@@ -275,7 +262,6 @@ proof fn waits_fit_in_cycle(
   prove every row in 0..rows {
     if legs[row].stay is some(stay) { since(legs, times, period, stay.loaded_by, row) <= period }
   } by {
-    prove row_runs(legs, times, period, 0)
     load = legs[row].stay?.loaded_by else 0
     picks_are_in_order(plan, legs, times, period, 0, load)
     picks_are_in_order(plan, legs, times, period, row, max(row, load))

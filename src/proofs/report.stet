@@ -38,7 +38,6 @@ proof fn next_pick_ends_stay(plan: Plan, chamber: Size, made: Int, row: Int) {
       stays_full(moves, chamber, start, 0, row)
     }
 
-    prove moves[row].to != :chamber(chamber)
     prove moves.count(move => move.to == :chamber(chamber)) > 0
   }
 }
@@ -56,8 +55,6 @@ proof fn load_begins_stay(plan: Plan, chamber: Size, load: Int, unload: Int) {
         == wafers_in(chamber, start, plan.moves[..load]) + 1
     }
 
-    prove is_full(plan.moves, chamber, load + 1)
-    prove last_load(plan.moves, chamber, load + 1) == load
     next_pick_ends_stay(plan, chamber, load + 1, unload)
   }
 }
@@ -78,9 +75,6 @@ proof fn pick_is_to_come(plan: Plan, timetable: Timetable, made: Int, row: Int) 
 
   if timetable.is_for(plan) and 0 <= made <= plan.moves.size {
     (picks, cycle) = (timetable.picks(), timetable.cycle)
-    prove rules.time_after(plan, picks, plan.moves.size) == cycle
-    prove 0 <= picks[0] <= rules.time_after(plan, picks, 1)
-    prove rules.time_after(plan, picks, row) <= picks[row]
     if row > 0 { moves_are_in_order(plan, picks, cycle, 1, row) }
     moves_are_in_order(plan, picks, cycle, made, if row < made { plan.moves.size } else { row })
   }

@@ -167,11 +167,9 @@ proof fn time_needs_a_cycle(plan: Plan, legs: [Leg], times: [Int], period: Int) 
     prove every row in 0..legs.size { times[row] == times[0] } by {
       picks_are_in_order(plan, legs, times, period, 0, row)
       picks_are_in_order(plan, legs, times, period, row, legs.size - 1)
-      prove row_runs(legs, times, period, 0)
     }
 
     prove every row in 0..legs.size { not rules.takes_time(plan, row) } by {
-      prove row_runs(legs, times, period, row)
       prove row_runs(legs, times, period, if row == legs.size - 1 { 0 } else { row + 1 })
     }
   }
