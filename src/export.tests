@@ -104,6 +104,7 @@ fn stated_wafers(plan: Plan, row: Record, zero: Int) -> Map<Station, Wafer> {
 fn replay(plan: Plan) -> Bool {
   rows = records(sequence(plan) catch NotSafe(_) { return false })
   expect rows.size == plan.moves.size + 1 and rows[0]["move"] == "start"
+  times = timetable.of(plan)
   var controller = Controller { plan, at: plan.moves[plan.moves.size - 1].to }
   controller.wafers = stated_wafers(plan, rows[0], 0)
   for lap in 0..2 {
@@ -112,6 +113,7 @@ fn replay(plan: Plan) -> Bool {
       row = rows[index + 1]
       expect number(row, "move") == index + 1 and row["cycle_ms"] == rows[0]["cycle_ms"]
       expect row["from"] == plan.name_of(move.from) and row["to"] == plan.name_of(move.to)
+      expect row["cause"] == (report.cause_of_wait(plan, times, index)?.words(plan) else "")
       controller.make(row, zero)
       expect controller.wafers == stated_wafers(plan, row, zero)
     }
