@@ -33,7 +33,8 @@
   order that the chambers are listed, whichever was loaded first. Each new wafer gets the next number.
 - A wait that equals its limit is allowed.
 - When the limits can't all be kept, the chambers listed first keep theirs where they can. Each of the
-  others overstays by as little as it then can, and the cycle time shown is for that timing.
+  others, in the listed order, overstays by as little as it then can, and the cycle time shown is the
+  shortest for that. A chamber that's used twice in a cycle is judged by its longer wait.
 - Every cycle has the same timing, so a pace that falls between two milliseconds is rounded up. The
   hourly output is rounded down to a hundredth.
 - A cycle in which every time is 0 has no timetable.
@@ -42,11 +43,11 @@
   a problem only if the arm makes that trip.
 - Names are distinct whatever their case, aren't In or Out, and don't begin with `=`, `+`, `-` or `@`.
   Enough of a name's beginning chooses a station.
-- Deleting a chamber deletes its moves and travel times.
+- Deleting a chamber deletes its moves and travel times, and changes no others.
 - A table with problems can be saved. A file that isn't a table, or has an unknown field, is refused
   and left alone.
 - Saving asks first if something else has changed the file, and quitting asks if there are changes.
 - After a signal or an unanswered Ctrl-C, changes go to NAME.unsaved-N.json in the working folder. If
   that fails, they're printed.
 - Without `--export`, the sequence goes to NAME.cycle.csv in the working folder. An export replaces
-  the last one, but never the table's own file.
+  the last one, but never the table's own file, even before that has been saved.
