@@ -97,6 +97,22 @@ test "hurrying a pick breaks just the rule that its cause names" (seed: u64, dra
   check_causes(draw.plan())
 }
 
+// A chain through all four chambers needs 74.5 ms, and 0.1 alone needs 75.
+test "rounding isn't blamed in a cycle that's exact" {
+  plan = Draw {
+    steps: [(2, 44, none), (1, 6, none), (1, 19, 0)],
+    order: [21; 12],
+    travel: [1, 3, 3, 2, 0, 0, 0],
+    pick: 3,
+    place: 0,
+  }.plan()
+
+  times = timetable.of(plan)
+  expect times.cycle == 75 and bottleneck(plan, times) == "0.1"
+  expect not causes(plan).contains("rounding")
+  check_causes(plan)
+}
+
 // These two lines of chambers make chains of waits that are two cycles long.
 test "so does hurrying a pick in a cycle that was rounded" {
   (a, b, c, d) = (each(99, 100), each(60, 100, 101), each(100, 101), each(90, 101))

@@ -15,7 +15,8 @@ pub data Constraint { from: Size, to: Size, gap: Int, laps: Laps, origin: Origin
 pub data Solution {
   period: Int,
   times: List<Int>,
-  // The loop that wouldn't fit in a shorter period. It's empty if the period is 0.
+  // A loop that wouldn't fit in a shorter period, and that fills this one exactly if any does. It's
+  // empty if the period is 0.
   critical: List<Constraint>,
 }
 
@@ -59,8 +60,12 @@ pub fn solve(events: Size, constraints: [Constraint]) -> Solution? {
     var times = List.filled(events, 0)
     if critical.first() is some(anchor) { times[anchor.to] = period }
 
-    too_long = settle(constraints, period, edit times)
-      else return Solution { period, times, critical }
+    too_long = settle(constraints, period, edit times) else {
+      critical = tighter_loop(constraints, period, times, critical)
+        else return Solution { period, times, critical }
+      continue
+    }
+
     (gap, laps) = (too_long.sum(link => link.gap), too_long.sum(link => Int(link.laps)))
     if gap <= laps * period { panic("a loop of pushes never fits") }
     prove every other: Solution {
@@ -73,6 +78,20 @@ pub fn solve(events: Size, constraints: [Constraint]) -> Solution? {
     period = gap.ceil_div(laps)
     critical = too_long
   }
+}
+
+// The critical loop may have been rounded up to a period that another loop fills exactly. That one
+// has to take its place, or an event would be late for a rounding that the period doesn't need.
+fn tighter_loop(
+  constraints: [Constraint],
+  period: Int,
+  times: [Int],
+  critical: [Constraint],
+) -> List<Constraint>? {
+  if critical.sum(link => link.gap - link.laps * period) == 0 { return none }
+  tight = constraints.filter(link => link.earliest(times, period) == times[link.to])
+  var scratch = copy times
+  settle(tight, period - 1, edit scratch)
 }
 
 // Pushes events later until every constraint holds, or else returns a loop that doesn't fit.

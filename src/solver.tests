@@ -11,6 +11,11 @@ test "a loop over two cycles is rounded up to a whole period" {
   expect solve(2, [after(0, 1, 5, 1), after(1, 0, 6, 1)])?.period == 6
 }
 
+test "a loop that fills the period exactly is critical, and not one that was rounded up to it" {
+  (rounded, exact) = ([after(0, 1, 5, 1), after(1, 0, 6, 1)], [after(2, 2, 6, 1)])
+  expect solve(3, each(rounded[..] + exact, exact[..] + rounded))?.critical == exact
+}
+
 test "a loop within one cycle that takes time has no solution" {
   expect solve(2, [after(0, 1, 5), after(1, 0, -4)]) is none
   expect solve(2, [after(0, 1, 5), after(1, 0, -5)])?.period == 0
@@ -32,6 +37,15 @@ test "the period is the first that a search of all timings finds" (
   expect solution?.period
     == List.filled_by(10, period => period).first_where(period => has_timing(constraints, period))
   if solution is some(found) { expect fits(constraints, found.times, found.period) }
+}
+
+test "the critical loop has time to spare only if a finer clock gives a shorter period" (
+  drawn: [(Event, Event, Gap, Laps); 7],
+) {
+  found = solve(3, drawn.map(((from, to, gap, laps)) => after(from, to, gap, laps))) else return
+  finer = solve(3, drawn.map(((from, to, gap, laps)) => after(from, to, 6 * gap, laps)))
+  is_exact = found.critical.sum(link => link.gap - link.laps * found.period) == 0
+  expect is_exact == (finer?.period == 6 * found.period)
 }
 
 fn fits(constraints: [Constraint], times: [Int], period: Int) -> Bool {
