@@ -35,8 +35,9 @@
 - When the limits can't all be kept, the chambers listed first keep theirs where they can. Each of the
   others, in the listed order, overstays by as little as it then can, and the cycle time shown is the
   shortest for that. A chamber that's used twice in a cycle is judged by its longer wait.
-- Every cycle has the same timing, so a pace that falls between two milliseconds is rounded up. The
-  hourly output is rounded down to a hundredth.
+- Every cycle has the same timing, so a pace that falls between two milliseconds is rounded up. A
+  chain of waits that spans several cycles gathers their rounding in one wait, which may pass 1 ms.
+- The hourly output is rounded down to a hundredth.
 - A cycle in which every time is 0 has no timetable.
 - A time is from 0 to 999,999,999 ms. One that isn't whole milliseconds is refused, and not rounded.
 - A travel time may differ by direction. Typing one fills the way back if that's blank. A blank one is

@@ -30,13 +30,28 @@ test "a wait can be for a process, and then for rounding" {
   expect causes(plan) == "-, B process, A process, C process + 1 rounding"
 }
 
-test "each wait has a cause, and rounding is only ever a millisecond" (draw: Draw) {
+test "a chain that's three cycles long can be rounded up by 2 ms" {
+  chambers: List<(plan.Step, Millis, Millis?)> = [
+    (1, 12, none),
+    (2, 45, none),
+    (2, 46, none),
+    (3, 12, none),
+  ]
+  plan = Plan { ..plan_of("Do iA BD AB Do iA CD AC", chambers, travel: 0), place: 3 }
+  expect timetable.of(plan).cycle == 55 and timetable.of(scaled(plan, 3)).cycle == 163
+  expect causes(plan).ends_with("A process + 2 rounding")
+}
+
+test "each wait has a cause, and rounding is at most what the pacing loop leaves over" (
+  draw: Draw,
+) {
   plan = draw.plan()
   times = timetable.of(plan) catch :takes_no_time { return }
+  loops = pacing_loops(plan, times)
   for row, timing in times.rows {
     cause = cause_of_wait(plan, times, row)
     expect (cause is none) == (timing.arm_wait == 0)
-    expect (cause?.rounding else 0) <= 1
+    expect loops.any(found => (cause?.rounding else 0) <= found.spare)
   }
 }
 
@@ -200,25 +215,34 @@ fn links_of(plan: Plan, times: Timetable) -> List<Link> {
   links
 }
 
-// Names what's on each loop that begins with this path, and wouldn't fit in a shorter cycle.
-fn tight_loops(links: [Link], path: List<Link>, cycle: Int) -> List<Text> {
+// `spare` is how much of the cycles that it spans the loop leaves over.
+data Loop { names: Text, spare: Int }
+
+// The loops that begin with this path, and wouldn't fit in a shorter cycle.
+fn tight_loops(links: [Link], path: List<Link>, cycle: Int) -> List<Loop> {
   (first, at) = (path[0].from, path[path.size - 1].to)
   if at == first {
-    if path.sum(link => link.gap - link.laps * (cycle - 1)) <= 0 { return [] }
+    spare = path.sum(link => link.laps * cycle - link.gap)
+    if spare >= path.sum(link => link.laps) { return [] }
     names = Set.of(path.filter_map(link => link.name)).keys().sorted()
-    return [if names.is_empty() { "the arm" } else { names.join(", ") }]
+    return [Loop { names: if names.is_empty() { "the arm" } else { names.join(", ") }, spare }]
   }
 
   if at < first or path.any(link => link.from == at) { return [] }
   links.filter(link => link.from == at).flat_map(link => tight_loops(links, path + [link], cycle))
 }
 
+// The loops that go through just what's said to pace the cycle.
+fn pacing_loops(plan: Plan, times: Timetable) -> List<Loop> {
+  links = links_of(plan, times)
+  links
+    .flat_map(link => tight_loops(links, [link], times.cycle))
+    .filter(found => found.names == bottleneck(plan, times))
+}
+
 fn check_pace(plan: Plan) {
   times = timetable.of(plan) catch :takes_no_time { return }
-  links = links_of(plan, times)
-  expect links
-    .flat_map(link => tight_loops(links, [link], times.cycle))
-    .has(bottleneck(plan, times))
+  expect not pacing_loops(plan, times).is_empty()
 }
 
 test "what paces the cycle is on a loop of waits that rules out a shorter one" (
