@@ -132,6 +132,17 @@ test "an export doesn't take the name of a table that hasn't been saved yet" wit
   })
 }
 
+test "an export doesn't replace a table that isn't the open one" with scenarios {
+  scenarios.run(main, autostart: false, () => {
+    write_file("line2.json", document.encode(plan.example()))
+    app = start(each("--export line2.json", "line2.csv --export line2.json"))
+    press(app, "x", "xported")
+    expect read_file("line2.json") == document.encode(plan.example())
+    expect screen(app).contains("Not exported: line2.json holds something other than an export.")
+    expect exit_code(app, "q") == 0
+  })
+}
+
 test "changes survive a signal, in a file of their own" with scenarios {
   scenarios.run(main, autostart: false, () => {
     write_file("t.unsaved-1.json", "from an earlier run")
