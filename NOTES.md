@@ -51,4 +51,5 @@
 - After a signal or an unanswered Ctrl-C, changes go to NAME.unsaved-N.json in the working folder. If
   that fails, they're printed.
 - Without `--export`, the sequence goes to NAME.cycle.csv in the working folder. An export replaces
-  the last one, but never the table's own file, even before that has been saved.
+  an earlier one or an empty file, and no other. It never takes the name of the table's own file, even
+  before that has been saved.

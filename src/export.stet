@@ -18,6 +18,9 @@ const move_titles: List<Text> = [
   "move", "from", "to", "start_ms", "arm_wait_ms", "cause", "pick_ms", "done_ms", "wafer_wait_ms",
 ]
 
+// Every export begins with this, whatever its chambers.
+pub const opening: Text = move_titles.join(",")
+
 pub fn sequence(plan: Plan) -> Text {
   claim succeeds == timetable.is_safe(plan)
 

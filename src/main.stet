@@ -10,7 +10,7 @@ import ./app { App, Request }
 import ./document
 import ./export { NotSafe }
 import ./plan
-import ./storage { ChangedElsewhere, TableFile, WouldReplaceTable }
+import ./storage { ChangedElsewhere, TableFile, WouldReplaceOther, WouldReplaceTable }
 import ./view
 
 // Works out the cycle of a wafer robot's repeating moves.
@@ -65,6 +65,8 @@ fn export_sequence(edit app: App, path: Path, target: Path) {
     return app.refuse(match e {
       NotSafe(_) => "Not exported: mend the problem at the top first."
       WouldReplaceTable(_) => "Not exported: that would replace the table's own file."
+      WouldReplaceOther(_) =>
+        "Not exported: {target.display()} holds something other than an export."
       io.Error(reason) => "Not exported: {reason}"
     })
   }

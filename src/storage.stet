@@ -6,6 +6,7 @@ import ./plan { Plan }
 
 pub data ChangedElsewhere {}
 pub data WouldReplaceTable {}
+pub data WouldReplaceOther {}
 
 // The table's file. It remembers what the file held, so that a save can tell if someone else has
 // changed it since.
@@ -47,12 +48,23 @@ pub fn export_to(target: Path, table: Path, plan: Plan) {
   claim never uses files except [files.read, io.save]
   claim if succeeds { io.save returned _ }
 
+  // The file that's written is one in which nothing would be lost.
+  claim before io.save(path, _) { last can_export_over(path) returned true }
+
   text = export.sequence(plan)
 
   // Only is_within knows a table that hasn't been saved yet, and only is_same_file a hard link.
   if io.is_within(target, table) or io.is_same_file(target, table) { fail WouldReplaceTable {} }
+  if not can_export_over(target) { fail WouldReplaceOther {} }
 
   io.save(target, text)
+}
+
+// An earlier export can be made again, but any other contents may be someone's only copy.
+fn can_export_over(path: Path) -> Bool {
+  found = io.stat(path) else return true
+  if found.kind != :file or found.size == 0 { return true }
+  io.open(path).read_exact(0, export.opening.size) is some(start) and start == export.opening.bytes
 }
 
 // Saves a plan that there was no chance to ask about, under a name that's free. Returns that name.
