@@ -1,4 +1,5 @@
 // These tests run the real main on a simulated machine.
+import file_details
 import sim
 import sockets { FakeSignals }
 import system { FakeDisk, FakeEnv, FakeLog, FakeStdin, FakeStdout }
@@ -44,6 +45,19 @@ test "a table that's saved is there the next time" with scenarios {
     second = start("moves.json")
     press(second, "", "Cycle 80,000 ms")
     expect exit_code(second, "q") == 0
+  })
+}
+
+test "a table opens through a link to another folder" with scenarios {
+  scenarios.run(main, autostart: false, () => {
+    write_file("/share/line.json", document.encode(plan.Plan { ..plan.example(), pick: 2_000 }))
+    scenarios.main_host().edit_disk(disk => with Fs, Disk, FileInfo, FileControl = edit disk {
+      file_details.make_symlink("/share/line.json", "t.json") catch _ { panic("the name is free") }
+    })
+
+    app = start("t.json")
+    press(app, "", "Cycle 71,000 ms")
+    expect exit_code(app, "q") == 0
   })
 }
 
