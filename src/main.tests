@@ -35,6 +35,12 @@ fn etch_time(name: Str) -> Int? {
   saved.chambers[0].process
 }
 
+fn link(at: Path, target: Path) {
+  scenarios.main_host().edit_disk(disk => with Fs, Disk, FileInfo, FileControl = edit disk {
+    file_details.make_symlink(target, at) catch _ { panic("the name is free") }
+  })
+}
+
 test "a table that's saved is there the next time" with scenarios {
   scenarios.run(main, autostart: false, () => {
     first = start("")
@@ -51,12 +57,27 @@ test "a table that's saved is there the next time" with scenarios {
 test "a table opens through a link to another folder" with scenarios {
   scenarios.run(main, autostart: false, () => {
     write_file("/share/line.json", document.encode(plan.Plan { ..plan.example(), pick: 2_000 }))
-    scenarios.main_host().edit_disk(disk => with Fs, Disk, FileInfo, FileControl = edit disk {
-      file_details.make_symlink("/share/line.json", "t.json") catch _ { panic("the name is free") }
-    })
-
+    link("t.json", "/share/line.json")
     app = start("t.json")
     press(app, "", "Cycle 71,000 ms")
+    expect exit_code(app, "q") == 0
+  })
+}
+
+test "however the table and the export are named, the files that the names lead to are used"
+    with scenarios {
+  scenarios.run(main, autostart: false, () => {
+    write_file("/share/line.json", document.encode(plan.example()))
+    link("share", "/share")
+    link("moves.json", "/share/line.json")
+    link("chained.json", "moves.json")
+    link("out.csv", "/share/line.csv")
+    table = each("", "/share/line.json", "../share/line.json", "share/line.json", "chained.json")
+    app = start("--export {each("/share/line.csv", "share/line.csv", "out.csv")} {table}".trim())
+    press(app, "\tll71s\rs", "Saved")
+    press(app, "x", "Exported")
+    expect etch_time("/share/line.json") == 71_000
+    expect read_file("/share/line.csv") is some(text) and text.contains(",80000,")
     expect exit_code(app, "q") == 0
   })
 }
