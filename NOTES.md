@@ -53,3 +53,4 @@
 - Without `--export`, the sequence goes to NAME.cycle.csv in the working folder. An export replaces
   an earlier one or an empty file, and no other. It never takes the name of the table's own file, even
   before that has been saved.
+- A link is followed to the table, or to the file that `--export` names. One at NAME.cycle.csv is refused.

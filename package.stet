@@ -1,6 +1,7 @@
 stet 55 sha384:26ddffcae810c9e652173bd82c143449b901fbec22662ef3d37be99e9c436ea6b13803723d2f2c6d0cbd96cded67af8a
 
 // All that this program may access. If its code needs more, stet check says what to add.
+// The working folder isn't listed whole, since no link could then lead out of it.
 limits src/main.stet
-  may edit $1, $--export, .
+  may edit $1, $--export, moves.json, ./*.cycle.csv, ./*.unsaved-*.json
   only src/storage may use files
