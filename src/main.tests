@@ -167,6 +167,16 @@ test "an export doesn't take the name of a table that hasn't been saved yet" wit
   })
 }
 
+test "an export doesn't follow a link to a table that hasn't been saved yet" with scenarios {
+  scenarios.run(main, autostart: false, () => {
+    link("out.csv", "t.json")
+    app = start("t.json --export out.csv")
+    press(app, "x", "xported")
+    expect read_file("t.json") is none and screen(app).contains("would replace the table")
+    expect exit_code(app, "q") == 0
+  })
+}
+
 test "an export doesn't replace a table that isn't the open one" with scenarios {
   scenarios.run(main, autostart: false, () => {
     write_file("line2.json", document.encode(plan.example()))
