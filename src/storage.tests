@@ -1,3 +1,4 @@
+import file_details
 import system { FakeDisk }
 import ./samples { random_plan }
 
@@ -35,4 +36,29 @@ test "an export replaces an earlier one or an empty file, and leaves any other a
   expect is_exported == (occupant is :nothing | :earlier_export(_))
   expect io.read("target")
     == if is_exported { export.sequence(plan.example()).into_bytes() } else { occupant.bytes() }
+}
+
+// Each of four names is a file's own, or a link to a later one.
+test "an export is made just when its name and the table's lead to different files" {
+  names: [Path; 4] = ["a", "b", "c", "d"]
+  leads_to = [each(0..4), each(1..4), each(2..4), 3]
+  var ends = [0, 1, 2, 3]
+  for name, next in reverse leads_to {
+    if next == name { continue }
+    file_details.make_symlink(names[next], names[name])
+    ends[name] = ends[next]
+  }
+
+  (table, target) = (each(0..4), each(0..4))
+  saved: Plan? = each(none, Plan {})
+  if saved is some(empty) { io.save(names[table], document.encode(empty)) }
+  var is_exported = true
+  export_to(names[target], names[table], plan.example()) catch WouldReplaceTable(_) {
+    is_exported = false
+  }
+
+  expect is_exported == (ends[target] != ends[table]) and open(names[table]).1 == saved
+  if is_exported {
+    expect io.read_text(names[ends[target]]) == export.sequence(plan.example())
+  }
 }
