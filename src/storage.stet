@@ -1,4 +1,5 @@
 // Reads and writes the engineer's files.
+import file_details
 import io
 import ./document
 import ./export
@@ -52,12 +53,21 @@ pub fn export_to(target: Path, table: Path, plan: Plan) {
   claim before io.save(path, _) { last can_export_over(path) returned true }
 
   text = export.sequence(plan)
-
-  // Only is_within knows a table that hasn't been saved yet, and only is_same_file a hard link.
-  if io.is_within(target, table) or io.is_same_file(target, table) { fail WouldReplaceTable {} }
+  if is_tables_file(target, table) { fail WouldReplaceTable {} }
   if not can_export_over(target) { fail WouldReplaceOther {} }
 
   io.save(target, text)
+}
+
+// Only is_within knows a table that hasn't been saved yet, and only is_same_file a hard link.
+fn is_tables_file(path: Path, table: Path) -> Bool {
+  io.is_within(saved_at(path), saved_at(table)) or io.is_same_file(path, table)
+}
+
+// Where a save would write, even through a link to a file that isn't there yet. A name that was
+// made from the table's is invalid to resolve, and a save follows no link there either.
+fn saved_at(path: Path) -> Path {
+  file_details.resolve_link(path) catch io.Error { reason: :invalid, .. } { path }
 }
 
 // An earlier export can be made again, but any other contents may be someone's only copy.
