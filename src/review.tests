@@ -36,6 +36,15 @@ test "wafers that overstay are named and counted" {
       + " 2 wafers overstay in all."
 }
 
+test "one wafer that overstays in two chambers isn't called two wafers" {
+  plan = plan_of("iA Do AB CD BC", [(1, 5, 0), (2, 5, 0), (3, 5, none), (4, 5, none)])
+  review = Review.new(plan)
+  expect review.route.holdings[2][0] == 3 and review.route.holdings[4][1] == 3
+  expect review.problem()
+    == "Move 3: the wafer in A waits 25 ms too long, and no timing of these moves keeps every limit."
+      + " 2 waits are too long in all."
+}
+
 test "a move's story gives the cause of the arm's wait and of the wafer's" {
   review = Review.new(plan_of("Bo AB iA", [(1, 20, 15), (2, 100, none)]))
   expect review.explain(0) == "Runs from 0 to 25. Waits 5 ms for B to finish."
