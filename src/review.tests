@@ -1,3 +1,4 @@
+import ./robot { play }
 import ./samples { plan_of, random_plan }
 
 fn problem_with(moves: Str) -> Text? {
@@ -43,6 +44,22 @@ test "one wafer that overstays in two chambers isn't called two wafers" {
   expect review.problem()
     == "Move 3: the wafer in A waits 25 ms too long, and no timing of these moves keeps every limit."
       + " 2 waits are too long in all."
+}
+
+test "the verdict names the first wait that an arm finds too long, and counts them" (seed: u64) {
+  plan = random_plan(seed)
+  seen = play(plan, timetable.of(plan).rows.map(row => row.arm_wait)) else panic("none is early")
+  problem = Review.new(plan).problem()
+  first = seen.find_where(row => row.overstay > 0) else {
+    expect problem is none
+    return
+  }
+
+  (chamber, count) = (plan.name_of(plan.moves[first].from), seen.count(row => row.overstay > 0))
+  expect problem
+    == "Move {first + 1}: the wafer in {chamber} waits {seen[first].overstay.with_commas()} ms too long, "
+      + "and no timing of these moves keeps every limit."
+      + if count > 1 { " {count} waits are too long in all." } else { "" }
 }
 
 test "a move's story gives the cause of the arm's wait and of the wafer's" {
