@@ -53,7 +53,7 @@ pub fn Review.problem(self) -> Text? {
     :timed(times) => {
       late = times.late_rows()
       row = try late.first()
-      others = if late.size > 1 { " {late.size} wafers overstay in all." } else { "" }
+      others = if late.size > 1 { " {late.size} waits are too long in all." } else { "" }
       chamber = @plan.name_of(@plan.moves[row].from)
       "Move {row + 1}: the wafer in {chamber} waits {ms(times.rows[row].overstay)} too long, "
         + "and no timing of these moves keeps every limit.{others}"

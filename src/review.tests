@@ -31,10 +31,10 @@ test "a missing travel time is asked for" {
   expect review.summary() == "No cycle time yet"
 }
 
-test "wafers that overstay are named and counted" {
+test "waits that are too long are named and counted" {
   expect Review.new(plan_of("Bo AB iA", [(1, 5, 20), (2, 7, 0)])).problem()
     == "Move 1: the wafer in B waits 23 ms too long, and no timing of these moves keeps every limit."
-      + " 2 wafers overstay in all."
+      + " 2 waits are too long in all."
 }
 
 test "one wafer that overstays in two chambers isn't called two wafers" {
