@@ -2,29 +2,13 @@
 
 ## Open questions about the spec
 
-- **May the arm hold back to save a wafer?** Taken as yes. If starting a move later keeps a finished
-  wafer within its limit, the table delays that move and names the limit as the cause. A wafer is
-  reported as left too long only when no timing of these moves keeps every limit. So a controller
-  has to follow the exported times, and not just run each move as soon as it can.
 - **If one wafer has to overstay in a chamber, should the arm still save the others there?** Taken as
   no: the chamber is judged by its longest wait. So the verdict may name a move whose wafer could have
   been saved. Take In→A, B→C, A→B, C→Out, In→A, B→C, C→Out, A→B, with processes of 0, 30 and 1 s, a
   limit of 3 s on A, trips of 1 s and no handling time. It names move 3, and only move 8 has to be late.
-- **Does a wafer's wait end when the pick begins?** Taken as yes, so a limit leaves out the pick's time.
-- **Who says what the chambers hold at the start?** The moves do. A chamber starts full if the first
-  move that uses it picks from it, since no other start could work.
-- **Does a wafer visit a chamber twice?** Taken as no. Each chamber does one step of the recipe, and
-  chambers with the same step number work in parallel.
-- **Is filling or emptying the tool part of the table?** Taken as no. It covers the repeating cycle.
-- **Should "paced by" name every chamber that ties?** Taken as no. It names one chain of waits, so
-  speeding up just that may gain nothing.
 - **Should correcting a travel time correct the way back that it filled?** Taken as no. After 150 and
   then 1500, the way back is still 150.
 - **Is `1,250s` 1,250 seconds?** Taken as yes, though someone who writes decimal commas means 1.25.
-- **May tables with one name share an export?** Taken as yes. Without `--export`, a/line.json and
-  b/line.json both go to line.cycle.csv, and the later replaces the earlier.
-- **Do unsaved changes need a second place to go?** Taken as no. If the terminal closes and the working
-  folder can't be written, they're lost.
 
 ## Rules that must always hold
 
@@ -41,6 +25,13 @@
 ## Other rules
 
 - The arm carries one wafer, and never waits with it in hand.
+- The arm holds back if that keeps a finished wafer within its limit. So a controller has to follow the
+  exported times, and not just run each move as soon as it can.
+- The moves decide what the chambers hold at the start. A chamber starts full if the first move that uses
+  it picks from it.
+- No wafer visits a chamber twice. Each chamber does one step of the recipe, and chambers with the same
+  step number work in parallel.
+- The table covers only the repeating cycle, and not filling or emptying the tool.
 - In always has a wafer, and Out always has room. Out follows the highest step of any chamber, even
   one that no move uses.
 - The wafers at the start are numbered from the last step back, and those in parallel chambers in the
