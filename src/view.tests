@@ -102,6 +102,35 @@ test "undo and redo go back to the cell that changed" {
   expect screen_after("\tll7\ru8\rr").contains("nothing to redo")
 }
 
+// These keys go to the example's trip from In to Rinse, which takes 2,000 ms each way.
+const in_to_rinse = "\t\tl"
+
+fn there_and_back(keys: Str) -> (plan.Millis, plan.Millis) {
+  var app = App.new(plan.example())
+  _ = press(edit app, in_to_rinse + keys)
+  (app.review.plan.travel[(:input, :chamber(1))], app.review.plan.travel[(:chamber(1), :input)])
+}
+
+test "correcting a travel time asks about the way back, and y changes both in one step" {
+  asked = screen_after(in_to_rinse + "9s\r")
+  expect asked.contains("Change the way back too?") and asked.contains("Rinse to In")
+  expect asked.contains("takes 2,000 ms")
+  expect screen_after(in_to_rinse + "9s\ry").contains("76,000 ms for 1 wafer · 47.36 wafers/hour")
+  expect there_and_back(each("9s\ry", "9s\ryur")) == (9_000, 9_000)
+  expect there_and_back("9s\ryu") == (2_000, 2_000)
+}
+
+test "Escape at the question about the way back changes nothing" {
+  expect screen_after(in_to_rinse + "9s\r\x1b") == screen_after(in_to_rinse)
+}
+
+test "n leaves the way back, and nothing is asked if the two differ or the time is the same" {
+  expect there_and_back("9s\rn") == (9_000, 2_000)
+  expect screen_after(in_to_rinse + "9s\rn").contains("Cycle 69,000 ms")
+  expect there_and_back("9s\rn8s\r") == (8_000, 2_000)
+  expect not screen_after(in_to_rinse + "9s\rn8s\r" + each("", "h1.5s\r")).contains("way back")
+}
+
 test "a table can be built from nothing" {
   chambers = "\taCVD\rll30s\r"
   travel = "\thl2s\rf"
