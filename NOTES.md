@@ -6,8 +6,6 @@
   no: the chamber is judged by its longest wait. So the verdict may name a move whose wafer could have
   been saved. Take In→A, B→C, A→B, C→Out, In→A, B→C, C→Out, A→B, with processes of 0, 30 and 1 s, a
   limit of 3 s on A, trips of 1 s and no handling time. It names move 3, and only move 8 has to be late.
-- **Should correcting a travel time correct the way back that it filled?** Taken as no. After 150 and
-  then 1500, the way back is still 150.
 - **Is `1,250s` 1,250 seconds?** Taken as yes, though someone who writes decimal commas means 1.25.
 
 ## Rules that must always hold
@@ -21,6 +19,7 @@
 6. The cycle time is the shortest whole number of milliseconds in which the arm can really repeat
    these moves.
 7. My table is never lost or overwritten without my say.
+8. A travel time that's been entered is changed only when I say so.
 
 ## Other rules
 

@@ -3,11 +3,17 @@ import ./fields { Field }
 import ./grid { Cursor }
 import ./plan { Plan }
 import ./review { Review }
-import ./rows
+import ./rows { Correction }
 import ./rules { stations_exist }
 import ./sheets { Sheet }
 
-pub type Mode = browsing | typing(Field) | confirming_quit | confirming_overwrite | reading_help
+pub type Mode =
+  | browsing
+  | typing(Field)
+  | confirming_way_back(Correction)
+  | confirming_quit
+  | confirming_overwrite
+  | reading_help
 
 // Work on files, which the view asks main to do.
 pub type Request = save | overwrite | save_and_quit | export
@@ -94,9 +100,24 @@ pub fn App.finish_typing(edit self, field: Field) {
   if not @typed.is_empty() {
     var changed = copy @review.plan
     field.enter(edit changed, @typed) catch refusal { return @refuse(refusal.message) }
+    if field is :travel(from, to) {
+      correction = Correction { from, to, time: changed.travel[(from, to)] }
+      if correction.splits_equal_times(@review.plan) {
+        @mode = :confirming_way_back(correction)
+        return
+      }
+    }
+
     @change_to(changed)
   }
 
+  @mode = :browsing
+}
+
+pub fn App.correct_travel(edit self, correction: Correction, both_ways: Bool) {
+  var changed = copy @review.plan
+  correction.apply(edit changed, both_ways)
+  @change_to(changed)
   @mode = :browsing
 }
 

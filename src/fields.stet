@@ -43,6 +43,11 @@ pub fn Field.enter(self, edit plan: Plan, typed: Str) {
   require if self is :travel(from, to) { plan.has(from) and plan.has(to) } else { true }
   claim if stations_exist(old plan) { stations_exist(plan) }
 
+  // Typing changes no travel time that's been entered in another cell.
+  claim every trip, entered in (old plan).travel {
+    self == :travel(trip.0, trip.1) or plan.travel.get(trip) == entered
+  }
+
   text = unicode.trim(typed)
   match self {
     :pickup(row) => plan.moves[row].from = read_station(plan, text)

@@ -92,6 +92,7 @@ fn renumbered(station: Station, removed: Size) -> Station? {
 // Gives this time to every trip that has none.
 pub fn fill_travel(edit plan: Plan, time: Millis) {
   claim if stations_exist(old plan) { stations_exist(plan) }
+  claim every trip, entered in (old plan).travel { plan.travel.get(trip) == entered }
 
   stations = plan.stations()
   for from in stations {
@@ -99,6 +100,28 @@ pub fn fill_travel(edit plan: Plan, time: Millis) {
       if plan.travel_time(from, to) is none { plan.travel[(from, to)] = time }
     }
   }
+}
+
+// A time that's been typed for a trip, and isn't in the plan yet.
+pub data Correction { from: Station, to: Station, time: Millis }
+
+// Only the user knows whether such a trip and its way back are meant to stay equal.
+pub fn Correction.splits_equal_times(self, plan: Plan) -> Bool {
+  plan.travel_time(@from, @to) is some(before)
+    and before != @time
+    and plan.travel_time(@to, @from) == before
+}
+
+pub fn Correction.apply(self, edit plan: Plan, both_ways: Bool) {
+  require plan.has(@from) and plan.has(@to)
+  claim if stations_exist(old plan) { stations_exist(plan) }
+  claim every trip, entered in (old plan).travel {
+    is_chosen = trip == (@from, @to) or (both_ways and trip == (@to, @from))
+    plan.travel.get(trip) == if is_chosen { @time } else { entered }
+  }
+
+  plan.travel[(@from, @to)] = @time
+  if both_ways { plan.travel[(@to, @from)] = @time }
 }
 
 // After Out comes In again.

@@ -3,6 +3,8 @@ import extra/term_ui as ui
 import extra/tui { Style }
 import ./app { App }
 import ./fields { Field }
+import ./review
+import ./rows { Correction }
 import ./sheets { Sheet, alarm }
 import ./timetable
 
@@ -50,6 +52,7 @@ pub fn show(edit app: App, file_name: Str) {
   match app.mode {
     :browsing => browse(edit app)
     :typing(field) => prompt(edit app, field)
+    :confirming_way_back(correction) => way_back_dialog(edit app, correction)
     :confirming_quit => quit_dialog(edit app)
     :confirming_overwrite => overwrite_dialog(edit app)
     :reading_help => help_dialog(edit app)
@@ -121,6 +124,26 @@ fn help_dialog(edit app: App) {
     if ui.is_pressed(:escape) or ui.is_pressed(:char('?')) or ui.is_pressed(:char('q')) {
       app.mode = :browsing
     }
+  })
+}
+
+fn way_back_dialog(edit app: App, correction: Correction) {
+  plan = app.review.plan
+  trip = "{plan.name_of(correction.to)} to {plan.name_of(correction.from)}"
+  time = plan.travel[(correction.to, correction.from)]
+  ui.label("")
+  ui.dialog("way back", "Change the way back too?", () => {
+    ui.text("{trip} takes {review.ms(time)}.")
+    if ui.is_pressed(:char('y'), help: "change both") {
+      app.correct_travel(correction, both_ways: true)
+    }
+
+    if ui.is_pressed(:char('n'), help: "leave it") {
+      app.correct_travel(correction, both_ways: false)
+    }
+
+    if ui.is_pressed(:escape, help: "cancel") { app.mode = :browsing }
+    ui.key_help()
   })
 }
 

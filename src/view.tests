@@ -91,7 +91,7 @@ test "each sheet's cells can be typed into, but not what's derived" {
   expect screen_after("l\rin\r").contains("Move 1: nothing can be placed at In.")
   expect screen_after("\tl2\r").contains("Etch 2 60,000")
   expect screen_after("\tlll\rnone\r").contains("Etch 1 60,000 none")
-  expect screen_after("\t\t9\r").contains("In · 9 2,000")
+  expect screen_after("\t\t9\rn").contains("In · 9 2,000")
   expect screen_after("\t\t\t8\rl9\r").contains("Pick Place\n8 9")
   expect screen_after(each("ll5", "k\r", "\tllll5", "\t\th5")).contains("can't be typed into")
 }
