@@ -45,6 +45,56 @@ test "a wafer that's finished has a star, and one that's overdue has a mark" {
   expect screen.contains("A 1 5 10 ! 25")
 }
 
+// The number and the wafer wait of each move that's marked as late.
+fn marked_moves(start: Plan) -> List<Text> {
+  var app = App.new(start)
+  press(edit app, "", (120, 30)).text().lines().filter_map(line => {
+    number = try (try line.words().first()).strip_prefix("!")
+    wait = line.cut_text(" ! ").1?.words().first() else panic("its wait is marked too")
+    "{number}: {wait}"
+  })
+}
+
+fn two_wafers_through_a(limit: plan.Millis) -> Plan {
+  plan_of("iA BC AB Co iA BC Co AB", [(1, 0, limit), (2, 30_000, none), (3, 1_000, none)], 1_000)
+}
+
+test "a wafer that can be saved isn't blamed because another in its chamber is late" {
+  start = two_wafers_through_a(3_000)
+  expect screen_after("", start).contains("Cycle 68,000 ms")
+  expect marked_moves(start) == ["8: 5,000"]
+  expect App.new(start).review.problem()
+    == "Move 8: the wafer in A waits 2,000 ms too long, and no timing of these moves keeps every limit."
+}
+
+test "a late wafer waits no longer than it must, though another in its chamber does" {
+  start = plan_of(
+    "iA BC AB Co BC iA Co AB",
+    [(1, 1_000, 1_000), (2, 5_000, 1_000), (3, 30_000, none)],
+    1_000,
+  )
+  expect screen_after("", start).contains("Cycle 72,000 ms")
+  expect marked_moves(start) == ["3: 26,000", "8: 2,000"]
+}
+
+test "the verdict gives the first late move's own overstay, and not its chamber's longest" {
+  start = two_wafers_through_a(1_000)
+  screen = screen_after("", start)
+  expect screen.contains("Cycle 68,000 ms") and marked_moves(start) == ["3: 3,000", "8: 5,000"]
+  expect screen.contains("✗ Move 3: the wafer in A waits 2,000 ms too long")
+  expect screen.contains("2 waits are too long in all.\n")
+}
+
+test "of two late wafers that can't both wait less, the earlier move's does" {
+  start = plan_of(
+    "BC AB Do CD iA BC AB iA Do CD",
+    [(1, 1_000, 1_000), (2, 0, 2_000), (3, 10_000, none), (4, 20_000, none)],
+    1_000,
+  )
+  expect screen_after("", start).contains("Cycle 46,000 ms")
+  expect marked_moves(start) == ["1: 14,000", "2: 6,000", "6: 22,000", "7: 6,000"]
+}
+
 test "an impossible move is marked, and the chambers are shown up to it" {
   screen = screen_after("", plan_of("iA iA Ao", [(1, 5, none)]))
   expect screen.contains("✗ Move 2: A already holds a wafer.")
