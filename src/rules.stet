@@ -242,7 +242,25 @@ pub spec fn worst_overstay(plan: Plan, picks: [Int], cycle: Int, chamber: Int, r
   }
 }
 
-// Compares two timings by their overstays and their cycles.
+// For each move, how long the wafer that it picks has waited beyond its limit, or 0.
+pub spec fn move_overstays(plan: Plan, picks: [Int], cycle: Int) -> [Int] {
+  claim result.size == plan.moves.size
+  claim every row, overstay in result { overstay == move_overstay(plan, picks, cycle, row) }
+
+  range_list(0, plan.moves.size).map(row => move_overstay(plan, picks, cycle, row))
+}
+
+pub spec fn move_overstay(plan: Plan, picks: [Int], cycle: Int, row: Int) -> Int {
+  if 0 <= row < plan.moves.size
+      and plan.moves[row].from is :chamber(index)
+      and source(plan, row)?.max_wait is some(limit) {
+    max(waited(plan, picks, cycle, last_load(plan.moves, index, row), row) - limit, 0)
+  } else {
+    0
+  }
+}
+
+// Compares two timings by their cycles, and by the overstays of their chambers or of their moves.
 pub spec fn is_no_worse(ours: [Int], our_cycle: Int, theirs: [Int], their_cycle: Int) -> Bool {
   count = ours.size
   theirs.size == count
@@ -252,8 +270,7 @@ pub spec fn is_no_worse(ours: [Int], our_cycle: Int, theirs: [Int], their_cycle:
         theirs[at] > 0
       }
     })
-    // If they keep the limits that we keep, they can only overstay less at an earlier chamber's
-    // cost.
+    // If they keep the limits that we keep, they can only overstay less at an earlier one's cost.
     and (every at in 0..count {
       if every other in 0..count {
         (other >= at and ours[other] > 0) or theirs[other] <= ours[other]

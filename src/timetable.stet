@@ -5,8 +5,8 @@
 import ./plan { Move, Plan, Station }
 import ./route
 import ./rules {
-  arrives_at, can_run, has_trips, is_stay, is_no_worse, keeps_limits, overstays, placed_at, source,
-  trip_time, waited,
+  arrives_at, can_run, has_trips, is_stay, is_no_worse, keeps_limits, move_overstay, move_overstays,
+  overstays, placed_at, source, trip_time, waited,
 }
 import ./solver { Constraint, Origin, Solution, are_met }
 
@@ -99,6 +99,28 @@ pub spec fn is_best(plan: Plan, picks: [Int], cycle: Int) -> Bool {
   }
 }
 
+// The other timing can run, and lengthens neither the cycle nor any chamber's longest overstay.
+spec fn is_alternative(plan: Plan, picks: [Int], cycle: Int, other: Solution) -> Bool {
+  0 <= other.period <= cycle
+    and can_run(plan, other.times, other.period)
+    and every chamber, longest in overstays(plan, picks, cycle) {
+      overstays(plan, other.times, other.period)[chamber] <= longest
+    }
+}
+
+spec fn is_best_for_moves(plan: Plan, picks: [Int], cycle: Int) -> Bool {
+  every other: Solution {
+    if is_alternative(plan, picks, cycle, other) {
+      is_no_worse(
+        move_overstays(plan, picks, cycle),
+        cycle,
+        move_overstays(plan, other.times, other.period),
+        other.period,
+      )
+    }
+  }
+}
+
 pub fn of(plan: Plan) -> Timetable {
   claim succeeds == rules.can_be_timed(plan)
   claim (succeeds and result.is_on_time()) == is_safe(plan)
@@ -131,6 +153,25 @@ pub fn of(plan: Plan) -> Timetable {
 
   // If they can't all be kept, the first chambers keep theirs, and the rest overstay the least.
   claim if succeeds { is_best(plan, result.picks(), result.cycle) }
+
+  // Within that, the first moves keep their limits, and the rest overstay the least.
+  claim if succeeds { is_best_for_moves(plan, result.picks(), result.cycle) }
+
+  // A wafer is shown as late only if saving it would make another late, or lengthen the cycle or a
+  // chamber's longest overstay.
+  claim if succeeds {
+    every other: Solution {
+      every row, timing in result.rows {
+        if timing.overstay > 0
+            and is_alternative(plan, result.picks(), result.cycle, other)
+            and move_overstay(plan, other.times, other.period, row) == 0 {
+          any harmed, now in result.rows {
+            now.overstay == 0 and move_overstay(plan, other.times, other.period, harmed) > 0
+          }
+        }
+      }
+    }
+  }
 
   if route.follow(plan).fault is some(fault) { fail Obstacle.route(fault) }
   legs = legs_of(plan)

@@ -118,8 +118,9 @@ test "the cycle is the shortest that a search of every timing finds" {
   expect shortest_by_search(plan, 20) == expected
 }
 
-// Orders timings as NOTES.md does: by which chambers overstay, then by how much, then by the cycle.
-type Rank = (List<Bool>, List<Int>, Int)
+// Orders timings as NOTES.md does: by which chambers overstay, then by how much, then by the cycle,
+// then by which moves overstay, and then by how much.
+type Rank = (List<Bool>, List<Int>, Int, List<Bool>, List<Int>)
 
 fn rank(plan: Plan, rows: [Row]) -> Rank {
   var worst = List.filled(plan.chambers.size, 0)
@@ -127,7 +128,8 @@ fn rank(plan: Plan, rows: [Row]) -> Rank {
     if move.from is :chamber(index) { worst[index] = max(worst[index], rows[row].overstay) }
   }
 
-  (worst.map(ms => ms > 0), worst, rows[rows.size - 1].done)
+  by_move = rows.map(row => row.overstay)
+  (worst.map(ms => ms > 0), worst, rows[rows.size - 1].done, by_move.map(ms => ms > 0), by_move)
 }
 
 // Tries every way for the arm to go on from these waits, and stand still for up to `left` more.
@@ -152,6 +154,18 @@ test "of two limits that can't both be kept, the one that's listed first is" {
   ] {
     expect best_by_search(plan, [], 10) == rank(plan, of(plan).rows)
   }
+}
+
+test "where a chamber takes two wafers, no timing that a search finds is kinder to the moves" {
+  var plan = plan_of(
+    each("iA BC AB Co iA BC Co AB", "iA BC AB Co BC iA Co AB"),
+    [(1, 0, each(1, 3)), (2, 6, each(none, 1)), (3, each(1, 6), none)],
+    travel: 1,
+  )
+  for _ in 0..each(0, 3, 5) { plan.moves.push(plan.moves.remove(0)) }
+  timetable = of(plan)
+  expect not timetable.late_rows().is_empty()
+  expect best_by_search(plan, [], arm_waits(timetable).sum()) == rank(plan, timetable.rows)
 }
 
 test "no timing that a search finds keeps earlier limits, overstays less or is shorter" (
