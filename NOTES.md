@@ -2,10 +2,6 @@
 
 ## Open questions about the spec
 
-- **If one wafer has to overstay in a chamber, should the arm still save the others there?** Taken as
-  no: the chamber is judged by its longest wait. So the verdict may name a move whose wafer could have
-  been saved. Take In→A, B→C, A→B, C→Out, In→A, B→C, C→Out, A→B, with processes of 0, 30 and 1 s, a
-  limit of 3 s on A, trips of 1 s and no handling time. It names move 3, and only move 8 has to be late.
 - **Is `1,250s` 1,250 seconds?** Taken as yes, though someone who writes decimal commas means 1.25.
 
 ## Rules that must always hold
@@ -20,6 +16,8 @@
    these moves.
 7. My table is never lost or overwritten without my say.
 8. A travel time that's been entered is changed only when I say so.
+9. A wafer is shown as late only if saving it would make another wafer late, or lengthen the cycle or a
+   chamber's longest overstay.
 
 ## Other rules
 
@@ -38,7 +36,8 @@
 - A wait that equals its limit is allowed.
 - When the limits can't all be kept, the chambers listed first keep theirs where they can. Each of the
   others, in the listed order, overstays by as little as it then can, and the cycle time shown is the
-  shortest for that.
+  shortest for that. Within that cycle and those longest overstays, the moves are treated in the same
+  way, from move 1 down.
 - Every cycle has the same timing, so a pace that falls between two milliseconds is rounded up. A
   chain of waits that spans several cycles gathers their rounding in one wait, which may pass 1 ms.
 - The hourly output is rounded down to a hundredth.

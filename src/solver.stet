@@ -32,6 +32,11 @@ fn Constraint.earliest(self, times: [Int], period: Int) -> Int {
   times[@from] + @gap - @laps * period
 }
 
+// How much later event `to` is than this constraint needs. Below 0, the constraint isn't met.
+pub fn Constraint.slack(self, timing: Solution) -> Int {
+  timing.times[@to] - @earliest(timing.times, timing.period)
+}
+
 // Returns none if no period will do.
 pub fn solve(events: Size, constraints: [Constraint]) -> Solution? {
   claim if result is some(found) {

@@ -9,8 +9,9 @@ import ./rules {
   overstays, placed_at, source, trip_time, waited,
 }
 import ./solver { Constraint, Origin, Solution, are_met }
+import ./wishes
 
-part proofs/limits, proofs/timetable
+part proofs/limits, proofs/moves, proofs/timetable
 
 // Why a plan has no timetable.
 pub type Obstacle = route(route.Fault) | no_travel(from: Station, to: Station) | takes_no_time
@@ -121,6 +122,22 @@ spec fn is_best_for_moves(plan: Plan, picks: [Int], cycle: Int) -> Bool {
   }
 }
 
+// A wafer is shown as late only if saving it would make another late, or lengthen the cycle or a
+// chamber's longest overstay.
+spec fn Timetable.blames_none_needlessly(self, plan: Plan) -> Bool {
+  every other: Solution {
+    every row, timing in @rows {
+      if timing.overstay > 0
+          and is_alternative(plan, @picks(), @cycle, other)
+          and move_overstay(plan, other.times, other.period, row) == 0 {
+        any harmed, now in @rows {
+          now.overstay == 0 and move_overstay(plan, other.times, other.period, harmed) > 0
+        }
+      }
+    }
+  }
+}
+
 pub fn of(plan: Plan) -> Timetable {
   claim succeeds == rules.can_be_timed(plan)
   claim (succeeds and result.is_on_time()) == is_safe(plan)
@@ -156,22 +173,7 @@ pub fn of(plan: Plan) -> Timetable {
 
   // Within that, the first moves keep their limits, and the rest overstay the least.
   claim if succeeds { is_best_for_moves(plan, result.picks(), result.cycle) }
-
-  // A wafer is shown as late only if saving it would make another late, or lengthen the cycle or a
-  // chamber's longest overstay.
-  claim if succeeds {
-    every other: Solution {
-      every row, timing in result.rows {
-        if timing.overstay > 0
-            and is_alternative(plan, result.picks(), result.cycle, other)
-            and move_overstay(plan, other.times, other.period, row) == 0 {
-          any harmed, now in result.rows {
-            now.overstay == 0 and move_overstay(plan, other.times, other.period, harmed) > 0
-          }
-        }
-      }
-    }
-  }
+  claim if succeeds { result.blames_none_needlessly(plan) }
 
   if route.follow(plan).fault is some(fault) { fail Obstacle.route(fault) }
   legs = legs_of(plan)
@@ -203,6 +205,8 @@ pub fn of(plan: Plan) -> Timetable {
 
   proof rows_are_true(plan, legs, wanted, solution, timetable)
   proof rows_overstay_alike(plan, legs, solution, timetable)
+  proof moves_overstay_alike(plan, legs, solution, timetable)
+  proof no_move_is_needlessly_late(plan, timetable)
   timetable
 }
 
@@ -227,6 +231,7 @@ pub fn Timetable.late_rows(self) -> List<Size> {
 fn best_timing(plan: Plan, legs: [Leg], wanted: Limits) -> Solution {
   proved require are_legs_of(plan, legs) and are_limits_of(plan, wanted)
   claim can_use(plan, result) and is_best(plan, result.times, result.period)
+  claim is_best_for_moves(plan, result.times, result.period)
   claim every other: Solution {
     if other.period >= 0
         and runs(legs, other.times, other.period)
@@ -236,8 +241,9 @@ fn best_timing(plan: Plan, legs: [Leg], wanted: Limits) -> Solution {
   }
 
   proof fits_by_legs(plan, legs, wanted)
-  found = solve(plan, legs, wanted) else return relax(plan, legs)
+  found = solve(plan, legs, wanted) else return spare_wafers(plan, legs)
   proof no_overstay_is_best(plan, wanted, found)
+  proof on_time_is_best_for_moves(plan, legs, wanted, found)
   found
 }
 
@@ -253,11 +259,30 @@ fn solve(plan: Plan, legs: [Leg], limits: Limits) -> Solution? {
   solver.solve(legs.size, constraints(legs, limits))
 }
 
-// For limits that can't all be kept. Keeps each that fits with the ones before it, and then raises
-// each of the others by as little as it can.
-fn relax(plan: Plan, legs: [Leg]) -> Solution {
+// For limits that can't all be kept. The chambers settle the cycle and their longest overstays, and
+// within those each move's wafer gets as close to its limit as it can.
+fn spare_wafers(plan: Plan, legs: [Leg]) -> Solution {
   proved require are_legs_of(plan, legs)
   claim can_use(plan, result) and is_best(plan, result.times, result.period)
+  claim is_best_for_moves(plan, result.times, result.period)
+
+  (limits, relaxed) = relax(plan, legs)
+  proof fits_by_legs(plan, legs, limits)
+  (required, wished) = (constraints(legs, limits), wishes_of(legs))
+  var timing = relaxed
+  wishes.grant_in_order(required, wished, edit timing)
+  proof closest_is_best_for_moves(plan, legs, limits, required, wished, timing)
+  timing
+}
+
+// Keeps each chamber's limit that fits with the ones before it, and then raises each of the others
+// by as little as it can.
+fn relax(plan: Plan, legs: [Leg]) -> (Limits, Solution) {
+  proved require are_legs_of(plan, legs)
+  claim is_shortest(plan, result.0, result.1)
+  claim every other: Solution {
+    if is_shortest(plan, result.0, other) { is_best(plan, other.times, other.period) }
+  }
 
   var limits: Limits = List.filled(plan.chambers.size, none)
   var best = solve(plan, legs, limits) else panic("without limits, a long enough cycle always fits")
@@ -281,8 +306,13 @@ fn relax(plan: Plan, legs: [Leg]) -> Solution {
     proof one_more_stretched(plan, kept, before, limits, index)
   }
 
-  proof least_stretch_is_best(plan, kept, limits, best)
-  best
+  prove every other: Solution {
+    if is_shortest(plan, limits, other) { is_best(plan, other.times, other.period) }
+  } by {
+    least_stretch_is_best(plan, kept, limits, other)
+  }
+
+  (limits, best)
 }
 
 // Gives a chamber that can't keep a limit of `ms` the shortest that it can keep.
@@ -455,17 +485,33 @@ fn constraints(legs: [Leg], limits: Limits) -> List<Constraint> {
     }
 
     if leg.stay is some(stay) and limits[stay.chamber] is some(limit) {
-      all.push(Constraint {
-        from: row,
-        to: stay.loaded_by,
-        gap: -(legs[stay.loaded_by].carry + stay.process + limit),
-        laps: -laps(stay.loaded_by, row),
-        origin: :limit(stay.chamber),
-      })
+      all.push(limit_on(legs, row, stay, limit))
     }
   }
 
   all
+}
+
+// For each row, the constraint that would keep its wafer within the plan's own limit.
+fn wishes_of(legs: [Leg]) -> List<Constraint?> {
+  proved require are_linked(legs)
+  claim are_wishes_of(legs, result)
+
+  List.filled_by(legs.size, row => {
+    stay = try legs[row].stay
+    limit_on(legs, row, stay, try stay.max_wait)
+  })
+}
+
+// The wafer that this row picks is loaded late enough to wait no longer than `limit`.
+fn limit_on(legs: [Leg], row: Size, stay: Stay, limit: Int) -> Constraint {
+  Constraint {
+    from: row,
+    to: stay.loaded_by,
+    gap: -(legs[stay.loaded_by].carry + stay.process + limit),
+    laps: -laps(stay.loaded_by, row),
+    origin: :limit(stay.chamber),
+  }
 }
 
 fn row_of(legs: [Leg], solution: Solution, row: Size) -> Row {

@@ -164,7 +164,6 @@ test "where a chamber takes two wafers, no timing that a search finds is kinder 
   )
   for _ in 0..each(0, 3, 5) { plan.moves.push(plan.moves.remove(0)) }
   timetable = of(plan)
-  expect not timetable.late_rows().is_empty()
   expect best_by_search(plan, [], arm_waits(timetable).sum()) == rank(plan, timetable.rows)
 }
 

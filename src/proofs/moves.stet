@@ -1,0 +1,100 @@
+// Why the timing that comes closest to each move's wish is the best for the moves.
+part of timetable
+
+spec fn leg_overstay(legs: [Leg], times: [Int], period: Int, row: Int) -> Int {
+  if 0 <= row < legs.size and legs[row].stay is some(stay) and stay.max_wait is some(limit) {
+    max(since(legs, times, period, stay.loaded_by, row) - stay.process - limit, 0)
+  } else {
+    0
+  }
+}
+
+spec fn are_wishes_of(legs: [Leg], wished: [Constraint?]) -> Bool {
+  wished.size == legs.size and every other: Solution {
+    every row, wish in wished {
+      if other.times.size == legs.size {
+        wishes.shortfall(wish, other) == leg_overstay(legs, other.times, other.period, row)
+      }
+    }
+  }
+}
+
+proof fn moves_overstay_by_legs(plan: Plan, legs: [Leg], times: [Int], period: Int) {
+  require are_legs_of(plan, legs), times.size == legs.size
+  claim every row in 0..legs.size {
+    move_overstay(plan, times, period, row) == leg_overstay(legs, times, period, row)
+  } by {
+    only_stay(plan, legs, times, period, row)
+    if legs[row].stay is some(stay) {
+      prove rules.last_load(plan.moves, stay.chamber, row) == stay.loaded_by
+    }
+  }
+}
+
+proof fn on_time_is_best_for_moves(plan: Plan, legs: [Leg], wanted: [Int?], timing: Solution) {
+  require are_legs_of(plan, legs), are_limits_of(plan, wanted), timing.times.size == legs.size
+  require keeps(legs, wanted, timing.times, timing.period),
+    is_best(plan, timing.times, timing.period)
+  claim is_best_for_moves(plan, timing.times, timing.period)
+
+  moves_overstay_by_legs(plan, legs, timing.times, timing.period)
+  prove every row in 0..legs.size { move_overstay(plan, timing.times, timing.period, row) == 0 }
+}
+
+proof fn closest_is_best_for_moves(
+  plan: Plan,
+  legs: [Leg],
+  limits: [Int?],
+  required: [Constraint],
+  wished: [Constraint?],
+  timing: Solution,
+) {
+  require are_legs_of(plan, legs), are_wishes_of(legs, wished), is_shortest(plan, limits, timing)
+  require every other: Solution {
+    if fits(plan, limits, other) { are_met(required, other.times, other.period) }
+  }
+
+  require wishes.comes_closest(required, wished, timing)
+  claim is_best_for_moves(plan, timing.times, timing.period)
+
+  prove every other: Solution {
+    if other.times.size == legs.size {
+      wishes.shortfalls(wished, other) == move_overstays(plan, other.times, other.period)
+    }
+  } by {
+    moves_overstay_by_legs(plan, legs, other.times, other.period)
+  }
+
+  prove every other: Solution {
+    if is_alternative(plan, timing.times, timing.period, other) {
+      wishes.is_rival(required, timing, other)
+    }
+  } by {
+    prove fits(plan, limits, other)
+  }
+}
+
+proof fn no_move_is_needlessly_late(plan: Plan, timetable: Timetable) {
+  require timetable.rows.size == plan.moves.size,
+    is_best_for_moves(plan, timetable.picks(), timetable.cycle)
+  require every row, timing in timetable.rows {
+    timing.overstay == move_overstay(plan, timetable.picks(), timetable.cycle, row)
+  }
+
+  claim timetable.blames_none_needlessly(plan)
+}
+
+proof fn moves_overstay_alike(plan: Plan, legs: [Leg], solution: Solution, timetable: Timetable) {
+  require are_legs_of(plan, legs),
+    solution.times.size == legs.size,
+    timetable.rows.size == legs.size
+  require every row, timing in timetable.rows { is_row_of(legs, solution, row, timing) }
+  claim move_overstays(plan, timetable.picks(), solution.period)
+    == move_overstays(plan, solution.times, solution.period)
+  claim every row, timing in timetable.rows {
+    timing.overstay == move_overstay(plan, timetable.picks(), solution.period, row)
+  }
+
+  moves_overstay_by_legs(plan, legs, solution.times, solution.period)
+  moves_overstay_by_legs(plan, legs, timetable.picks(), solution.period)
+}
