@@ -42,10 +42,7 @@ test "a chain that's three cycles long can be rounded up by 2 ms" {
   expect causes(plan).ends_with("A process + 2 rounding")
 }
 
-test "each wait has a cause, and rounding is at most what the pacing loop leaves over" (
-  draw: Draw,
-) {
-  plan = draw.plan()
+fn check_rounding(plan: Plan) {
   times = timetable.of(plan) catch :takes_no_time { return }
   loops = pacing_loops(plan, times)
   for row, timing in times.rows {
@@ -53,6 +50,14 @@ test "each wait has a cause, and rounding is at most what the pacing loop leaves
     expect (cause is none) == (timing.arm_wait == 0)
     expect loops.any(found => (cause?.rounding else 0) <= found.spare)
   }
+}
+
+test "each wait has a cause, and rounding is at most what the pacing loop leaves over" (
+  seed: u64,
+  draw: Draw,
+) {
+  check_rounding(random_plan(seed, max_moves: 12))
+  check_rounding(draw.plan())
 }
 
 // The chambers whose wafers overstay for longer if one pick is made sooner, and the other picks

@@ -1,4 +1,5 @@
 // A Session runs the view with no terminal.
+import ./export
 import ./plan { Plan }
 import ./report
 import ./route
@@ -45,8 +46,9 @@ test "a wafer that's finished has a star, and one that's overdue has a mark" {
   expect screen.contains("A 1 5 10 ! 25")
 }
 
-// The number and the wafer wait of each move that's marked as late.
+// The number and the wafer wait of each move that's marked, in a table that can't be exported.
 fn marked_moves(start: Plan) -> List<Text> {
+  expect export.sequence(start) fails export.NotSafe {}
   var app = App.new(start)
   press(edit app, "", (120, 30)).text().lines().filter_map(line => {
     number = try (try line.words().first()).strip_prefix("!")

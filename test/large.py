@@ -72,3 +72,6 @@ os.remove("large.cycle.csv")
 # With this many chambers, the arm has too little idle time to keep limits of 0.
 run(table(0), [(b"", b"no timing of these moves"), (b"x", b"Not exported")])
 assert not os.path.exists("large.cycle.csv")
+
+# Each edit of a late table spares its wafers again, one move at a time.
+run(table(0), [(b"", b"no timing of these moves"), (b"\tlll1s\r", b"(changed)"), (b"s", b"Saved")])
