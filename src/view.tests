@@ -134,6 +134,15 @@ test "text that's refused stays, and the complaint goes at the next key" {
   expect selected_after("\tll1.5\rs\r") == "1,500"
 }
 
+test "a comma in seconds is refused, and one in milliseconds isn't" {
+  rinse_limit = "\tjlll"
+  refused = screen_after(rinse_limit + each("1,250s\r", "1,250.5 s\r"))
+  expect refused.contains("Type whole milliseconds, as in 1500, or seconds, as in 1.5s.")
+  expect refused.contains("Rinse 2 35,000 5,000")
+  expect selected_after(rinse_limit + each("1,250\r", "1,250 ms\r", "1.25s\r")) == "1,250"
+  expect selected_after(rinse_limit + "1250s\r") == "1,250,000"
+}
+
 test "letters go to the cell that's being typed, and aren't commands" {
   expect screen_after("\t\rquench\r").contains("4 In quench")
 }
