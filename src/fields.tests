@@ -41,6 +41,14 @@ test "a time reads back as it's shown" (time: Millis) {
   expect read_time("{time / 1000}.{(time % 1000).zero_pad(3)}s") == time
 }
 
+test "no time in seconds has a comma, wherever it's put" (time: Millis, position: u8) {
+  (fraction, unit) = (each("", ".{(time % 1000).zero_pad(3)}"), each("s", " s"))
+  number = "{time / 1000}{fraction}"
+  at = Int(position) % (number.size + 1)
+  expect read_time("{number[..at]},{number[at..]}{unit}") fails :not_a_time
+  expect read_time("{(time + 1000).with_commas()}{fraction}{unit}") fails :not_a_time
+}
+
 test "a station is chosen by the beginning of its name" {
   expect after(:pickup(0), "e").moves[0].from == :chamber(0)
   expect after(:destination(0), " IN ").moves[0].to == :input
