@@ -2,7 +2,7 @@
 
 ## Open questions about the spec
 
-- **Is `1,250s` 1,250 seconds?** Taken as yes, though someone who writes decimal commas means 1.25.
+None.
 
 ## Rules that must always hold
 
@@ -43,6 +43,7 @@
 - The hourly output is rounded down to a hundredth.
 - A cycle in which every time is 0 has no timetable.
 - A time is from 0 to 999,999,999 ms. One that isn't whole milliseconds is refused, and not rounded.
+- A time in seconds is refused if it has a comma. In milliseconds, commas may separate the thousands.
 - A travel time may differ by direction. Typing one fills the way back if that's blank. A blank one is
   a problem only if the arm makes that trip.
 - Names are distinct whatever their case, aren't In or Out, and don't begin with `=`, `+`, `-` or `@`.

@@ -110,6 +110,9 @@ fn read_step(text: Str) -> Step {
 fn read_time(text: Str) -> Millis {
   if text.strip_suffix("ms") is some(number) { return read_whole(number.trim_end()) }
   seconds = text.strip_suffix("s") else return read_whole(text)
+
+  // 1,250s is 1.25 seconds to someone who writes decimal commas, and 1250 to others.
+  if seconds.has(',') { fail Refusal.not_a_time }
   (whole, after_point) = seconds.trim_end().cut('.')
   fraction = after_point else "0"
   if not is_digits(fraction) or fraction[min(fraction.size, 3)..].bytes.any(c => c != '0') {
@@ -125,7 +128,7 @@ fn read_whole(text: Str) -> Millis {
   if not is_digits(digits) { fail Refusal.not_a_time }
   number = Millis.of(digits.to_int() else fail Refusal.too_long) else fail Refusal.too_long
 
-  // Someone who types 1,5s means a second and a half, so it mustn't be read as 15.
+  // Someone who types 1,5 means one and a half, so it mustn't be read as 15.
   if text != digits and text != number.with_commas() { fail Refusal.not_a_time }
   number
 }
