@@ -22,9 +22,13 @@ fn frame_after(keys: Str, start: Plan = plan.example()) -> tui.Frame {
   press(edit app, keys)
 }
 
-// The screen's text, with each run of spaces made one.
+// The screen's lines, with each run of spaces made one.
+fn lines_of(frame: tui.Frame) -> List<Text> {
+  frame.text().lines().map(line => line.words().list().join(" "))
+}
+
 fn screen_after(keys: Str, start: Plan = plan.example()) -> Text {
-  frame_after(keys, start).text().lines().map(line => line.words().list().join(" ")).join("\n")
+  lines_of(frame_after(keys, start)).join("\n")
 }
 
 fn selected_after(keys: Str) -> Text { ui.highlighted_text(frame_after(keys)).trim() }
@@ -302,6 +306,20 @@ test "a chamber's timeline shows processing, waiting, overstaying and standing e
 test "? opens the help, and closes it" {
   expect screen_after("?").contains("shift a move up or down")
   expect screen_after(each("??", "?\x1b")) == screen_after("")
+}
+
+test "a short terminal shows the selected row under its headings" {
+  to_dry = "\t" + down + down
+  (keys, headings, row) = each(
+    ("", "# From To", "1 Dry Out"),
+    (end, "# From To", "4 In Etch"),
+    (to_dry, "Name Step", "Dry 3 20,000"),
+    (to_dry + "\r", "Name Step", "Dry 3 20,000"),
+  )
+  var app = App.new(plan.example())
+  screen = lines_of(press(edit app, keys, (80, each(10, 11, 12)))).join("\n")
+  expect screen.contains("Cycle 69,000 ms") and screen.contains("✓")
+  expect screen.cut_text(headings).1 is some(below) and below.contains(row)
 }
 
 // What a chamber is doing at a moment, going by its latest load and its latest pick.
