@@ -322,6 +322,54 @@ test "a short terminal shows the selected row under its headings" {
   expect screen.cut_text(headings).1 is some(below) and below.contains(row)
 }
 
+type Columns = Int where 80 <= it <= 130
+type Rows = Int where 10 <= it <= 30
+
+fn check_in_view(app: App, frame: tui.Frame) {
+  lines = lines_of(frame)
+  expect lines[1].starts_with(app.review.summary().first_bytes(40))
+  expect lines[2].starts_with(if app.review.problem() is none { "✓" } else { "✗" })
+  if app.mode is :typing(field) {
+    expect lines[frame.rows - 1].starts_with(field.label(app.review.plan).cut(' ').0)
+  }
+
+  (grid, cursor) = (app.sheet.grid(app.review.plan), app.cursor())
+  title = lines.find_where(line => line.contains("[{app.sheet.title}]"))
+  expect title is some(at) and lines[at + 1].starts_with(grid.columns[0].title)
+  if grid.rows == 0 { return }
+  selected = ui.highlighted_text(frame)
+  expect selected.trim() == app.sheet.cell(app.review, cursor.row, cursor.column).text
+}
+
+test "from 80 by 10 up, only a question or the help hides the selection, the cycle or the verdict" (
+  seed: u64,
+  choices: List<u8>,
+  columns: Columns,
+  rows: Rows,
+  notice_words: u8,
+) {
+  var app = App.new(random_plan(seed)), session = ui.Session.new((columns, rows))
+  for choice in choices.first_items(30) {
+    // A notice can name a long path, and so take many rows.
+    if choice % 3 == 0 { app.tell("notice ".repeat(notice_words)) }
+    frame =
+      session.render((edit provider) => with ui.View = edit provider { show(edit app, "t.json") })
+    if app.mode is :browsing | :typing(_) {
+      check_in_view(app, frame)
+      if app.notice is some(notice) { expect frame.text().contains(notice.text.first_bytes(6)) }
+    }
+
+    events = session.active_events()
+    session.send_event(events[choice % events.size])
+  }
+}
+
+test "the question about the way back fits in the least terminal" {
+  var app = App.new(plan.example())
+  screen = press(edit app, in_to_rinse + "9s\r", (80, 10)).text()
+  expect screen.contains(each("Change the way back too?", "Rinse to In takes 2,000 ms", "cancel"))
+}
+
 // What a chamber is doing at a moment, going by its latest load and its latest pick.
 data Doing { mark: Str, bar: Str }
 
