@@ -49,6 +49,7 @@ None.
 - Names are distinct whatever their case, aren't In or Out, and don't begin with `=`, `+`, `-` or `@`.
   Enough of a name's beginning chooses a station.
 - Deleting a chamber deletes its moves and travel times, and changes no others.
+- A message at the foot of the screen is cut short if it would hide the selected row.
 - A table with problems can be saved. A file that isn't a table, or has an unknown field, is refused
   and left alone.
 - Saving asks first if something else has changed the file, and quitting asks if there are changes.

@@ -9,6 +9,10 @@ import ./sheets { Sheet, alarm }
 import ./timetable
 
 const page_rows = 10
+const explanation_rows = 2
+
+// A sheet needs its rule, its headings and the selected row.
+const least_sheet_rows = 3
 
 const help = """
   Arrows, h j k l  go to a cell (also Home, End, Page Up and Page Down)
@@ -35,20 +39,16 @@ pub fn show(edit app: App, file_name: Str) {
     style: Style { dim: true },
   )
   verdict(app)
-  lower = if app.sheet == :moves { Sheet.chambers } else { app.sheet }
-  ui.with_size((_, rows) => {
-    // The two rules, the two headings and the explanation take six rows. The lower sheet gets what
-    // the moves don't need, or up to half.
-    room = max(rows - 6, 0)
-    spare = max(room - Sheet.moves.grid(app.review.plan).rows, room / 2)
-    rule(app, [:moves])
-    sheet(app, :moves, :fill)
-    ui.column(height: :fixed(2), padding: (1, 0), () => ui.text(explanation(app)))
-    rule(app, [:chambers, :travel, :handling])
-    sheet(app, lower, :fixed(min(lower.grid(app.review.plan).rows, spare) + 1))
+  ui.with_size((_, height) => {
+    ui.with_size((_, left) => sheets_in(app, left))
+    notice_line(app, max(height - least_sheet_rows, 1))
   })
 
-  notice_line(edit app)
+  ui.intercept_keys(_ => {
+    app.notice = none
+    false
+  })
+
   match app.mode {
     :browsing => browse(edit app)
     :typing(field) => prompt(edit app, field)
@@ -59,14 +59,29 @@ pub fn show(edit app: App, file_name: Str) {
   }
 }
 
-fn notice_line(edit app: App) {
-  ui.intercept_keys(_ => {
-    app.notice = none
-    false
-  })
+// If there's no room for both sheets and the explanation, only the current sheet is shown.
+fn sheets_in(app: App, height: Size) {
+  if height < 2 * least_sheet_rows + explanation_rows {
+    rule(app, Sheet.all)
+    return sheet(app, app.sheet, :fill)
+  }
 
+  // The two rules and the two headings take four rows. The lower sheet gets what the moves don't
+  // need, or up to half.
+  room = height - 4 - explanation_rows
+  spare = max(room - Sheet.moves.grid(app.review.plan).rows, room / 2)
+  lower = if app.sheet == :moves { Sheet.chambers } else { app.sheet }
+  rule(app, [:moves])
+  sheet(app, :moves, :fill)
+  ui.column(height: :fixed(explanation_rows), padding: (1, 0), () => ui.text(explanation(app)))
+  rule(app, [:chambers, :travel, :handling])
+  sheet(app, lower, :fixed(min(lower.grid(app.review.plan).rows, spare) + 1))
+}
+
+fn notice_line(app: App, max_rows: Size) {
   notice = app.notice else return ui.label("")
   ui.column(
+    height: :at_most(max_rows),
     padding: (1, 0),
     () => ui.text(notice.text, style: if notice.is_error { alarm } else { Style {} }),
   )
