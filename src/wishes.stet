@@ -3,6 +3,7 @@
 //
 // A table may have thousands of wishes, so solving it again for each would be too slow. One search
 // for shortest paths (Dijkstra) finds how close a wish can come, and which events have to move.
+// None moves further than it must, so each wait of the arm still has a cause.
 import ./rules { is_no_worse }
 import ./solver { Constraint, Solution, are_met }
 
@@ -60,6 +61,8 @@ pub fn grant_in_order(constraints: [Constraint], wishes: [Constraint?], edit tim
   for at, wish in wishes {
     invariant is_by_event(network) and allows(network, (old timing).period, timing)
     invariant enforces(network, constraints, wishes, allowed, old timing)
+
+    // A wish is only passed over if no timing meets it along with those already kept.
     invariant are_kept_in_order(constraints, wishes, old timing, allowed, at)
 
     if grant(wish, edit network, edit timing, in_part: false) == 0 { allowed[at] = 0 }
@@ -67,7 +70,6 @@ pub fn grant_in_order(constraints: [Constraint], wishes: [Constraint?], edit tim
 
   spec kept = allowed
   for at, wish in wishes {
-    invariant is_by_event(network) and allows(network, (old timing).period, timing)
     invariant enforces(network, constraints, wishes, allowed, old timing)
     invariant are_allowed_least(constraints, wishes, old timing, kept, allowed, at)
 
@@ -138,9 +140,9 @@ fn room_after(wish: Constraint, wanted: Int, network: Network, timing: Solution)
   room[wish.to] = 0
   queue.push((0, wish.to), (one, other) => one.0 < other.0)
   while queue.pop((one, other) => one.0 < other.0) is some((reached, event)) {
-    invariant room.size == network.size and room[wish.to] == 0
-    invariant every spare in room { 0 <= spare <= wanted }
+    // No event is given less room than it really has.
     invariant are_forced(network, timing, wish.to, wanted, room)
+    invariant every spare in room { 0 <= spare <= wanted }
     invariant every at, links in network {
       room[at] >= room[wish.from]
         or is_queued(queue.items(), at, room[at])

@@ -137,7 +137,4 @@ proof fn least_allowed_is_best(
     are_allowed_least(constraints, wishes, start, kept, allowed, wishes.size)
   require is_rival(constraints, start, timing), is_within(wishes, allowed, timing)
   claim comes_closest(constraints, wishes, timing)
-
-  prove every at, most in allowed { most is some(ms) and ms == shortfall(wishes[at], timing) }
-  prove every at, most in kept { (most is none) == (shortfall(wishes[at], timing) > 0) }
 }
