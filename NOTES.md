@@ -18,6 +18,10 @@ None.
 8. A travel time that's been entered is changed only when I say so.
 9. A wafer is shown as late only if saving it would make another wafer late, or lengthen the cycle or a
    chamber's longest overstay.
+10. Every order that I'm offered gets a ✓ when I take it, with just the cycle time and output that the list
+    showed.
+11. None of the five best safe orders is ever missed.
+12. Looking at orders never changes my table, and taking one changes only its moves.
 
 ## Other rules
 
@@ -49,6 +53,14 @@ None.
 - Names are distinct whatever their case, aren't In or Out, and don't begin with `=`, `+`, `-` or `@`.
   Enough of a name's beginning chooses a station.
 - Deleting a chamber deletes its moves and travel times, and changes no others.
+- Of two orders with the same cycle and travel, look at the first move where they differ. The one whose
+  From, or else whose To, is higher on the Travel sheet is listed first.
+- The remark on blank travel times is made if any order needs one, even an order that couldn't be safe.
+- "None of these beats yours." needs a ✓, and compares the outputs exactly, not as rounded.
+- With nothing to list, `o` names the lowest step that no chamber does, or else says that the tool is too
+  large, or else that no order was found.
+- Taking an order is one step of undo, which goes back to Moves, or none if those are the moves already.
+- Keys that are pressed during a search take effect when it ends.
 - A message at the foot of the screen is cut short if it would hide the selected row.
 - A table with problems can be saved. A file that isn't a table, or has an unknown field, is refused
   and left alone.
