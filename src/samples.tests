@@ -157,3 +157,10 @@ fn loaded_at(made: [Move], move: Move) -> Int {
   if move.from == :input { return -1 }
   made.find_last_where(other => other.to == move.from) else 0
 }
+
+// A tool with no moves, and so many chambers at each step.
+pub fn tool_of(counts: [Int]) -> Plan {
+  var chambers = List<(Step, Millis, Millis?)>()
+  for at, count in counts { chambers.grow_by(count, (Step(at + 1), 100, none)) }
+  plan_of("", chambers)
+}
