@@ -164,3 +164,25 @@ pub fn tool_of(counts: [Int]) -> Plan {
   for at, count in counts { chambers.grow_by(count, (Step(at + 1), 100, none)) }
   plan_of("", chambers)
 }
+
+// A tool with no moves. Its times are often so alike that orders tie, and some may be 0 or blank.
+pub fn random_tool(seed: u64) -> Plan {
+  var rng = random.new(seed)
+  steps = rng.below(5)
+  var plan = tool_of(List.filled_by(steps, _ => 1 + rng.below(if steps < 4 { 3 } else { 2 })))
+  rng.shuffle(edit plan.chambers)
+  (plan.pick, plan.place) = (rng.below(2), rng.below(2))
+  (slowest, has_blanks) = ([0, 10, 100][rng.below(3)], rng.below(3) == 0)
+  for edit chamber in plan.chambers {
+    chamber.process = rng.below(slowest + 1)
+    if rng.below(2) == 0 { chamber.max_wait = rng.below(60) }
+  }
+
+  (least, spread) = (rng.below(2), [1, 2, 9][rng.below(3)])
+  for trip in plan.travel.keys() {
+    plan.travel[trip] = least + rng.below(spread)
+    if has_blanks and rng.below(20) == 0 { _ = plan.travel.swap_remove(trip) }
+  }
+
+  plan
+}
