@@ -1,10 +1,12 @@
 // The state of the interface, and what the user can do to it. There are no ports here.
 import ./fields { Field }
 import ./grid { Cursor }
+import ./listing
 import ./plan { Plan }
 import ./review { Review }
 import ./rows { Correction }
 import ./rules { stations_exist }
+import ./search { Shortlist }
 import ./sheets { Sheet }
 
 pub type Mode =
@@ -14,6 +16,7 @@ pub type Mode =
   | confirming_quit
   | confirming_overwrite
   | reading_help
+  | choosing_order(Shortlist, selected: Size)
 
 // Work on files, which the view asks main to do.
 pub type Request = save | overwrite | save_and_quit | export
@@ -187,6 +190,18 @@ pub fn App.fill_travel(edit self) {
     @change_to(changed)
   } else {
     @refuse("Select a travel time to copy to the empty cells.")
+  }
+}
+
+pub fn App.list_orders(edit self, take best: Shortlist) {
+  if best.offers.is_empty() { return @refuse(listing.why_empty(best)) }
+  @mode = :choosing_order(best, 0)
+}
+
+// The selection stops at the list's ends.
+pub fn App.move_in_orders(edit self, down: Int) {
+  if edit @mode is :choosing_order(best, selected) and 0 <= selected + down < best.offers.size {
+    selected += down
   }
 }
 

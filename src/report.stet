@@ -144,20 +144,24 @@ pub fn longest_wait(plan: Plan, timetable: Timetable, chamber: Size) -> Int? {
   longest
 }
 
-pub fn wafers_per_cycle(plan: Plan) -> Size { plan.moves.count(move => move.to == :output) }
+pub fn wafers_per_cycle(moves: [Move]) -> Size { moves.count(move => move.to == :output) }
 
-fn hundredths_per_hour(plan: Plan, cycle: Int) -> Int {
+fn hundredths_per_hour(moves: [Move], cycle: Int) -> Int {
   // It never promises more than the tool makes, and is less than a hundredth short.
   claim if cycle > 0 {
-    made = plan.moves.count(move => move.to == :output) * 100 * 60 * 60 * 1000
+    made = moves.count(move => move.to == :output) * 100 * 60 * 60 * 1000
     result * cycle <= made < (result + 1) * cycle
   }
 
-  wafers_per_cycle(plan) * 3_600_000 * 100 / cycle
+  wafers_per_cycle(moves) * 3_600_000 * 100 / cycle
 }
 
 pub fn wafers_per_hour(plan: Plan, timetable: Timetable) -> Text {
-  hundredths = hundredths_per_hour(plan, timetable.cycle)
+  hourly_output(plan.moves, timetable.cycle)
+}
+
+pub fn hourly_output(moves: [Move], cycle: Int) -> Text {
+  hundredths = hundredths_per_hour(moves, cycle)
   "{(hundredths / 100).with_commas()}.{(hundredths % 100).zero_pad(2)}"
 }
 

@@ -36,7 +36,7 @@ pub fn ms(time: Int) -> Text { "{time.with_commas()} ms" }
 
 pub fn Review.summary(self) -> Text {
   :timed(times) = @outcome else return "No cycle time yet"
-  wafers = report.wafers_per_cycle(@plan).with_noun("wafer", "wafers")
+  wafers = report.wafers_per_cycle(@plan.moves).with_noun("wafer", "wafers")
   hourly = report.wafers_per_hour(@plan, times)
   "Cycle {ms(times.cycle)} for {wafers} · {hourly} wafers/hour · paced by {report.bottleneck(@plan, times)}"
 }

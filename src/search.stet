@@ -30,9 +30,8 @@ pub fn best_orders(plan: Plan) -> Shortlist {
   }
 
   for offer in best.offers {
-    if route.follow(Plan { ..plan, moves: offer.moves }).fault is not none {
-      panic("every regular order is a valid cycle")
-    }
+    trial.moves = offer.moves
+    if route.follow(trial).fault is not none { panic("every regular order is a valid cycle") }
   }
 
   best
@@ -40,7 +39,7 @@ pub fn best_orders(plan: Plan) -> Shortlist {
 
 // `trial` has the order's moves.
 fn Shortlist.weigh(edit self, trial: Plan, order: Order) {
-  cycle = timetable.safe_cycle(trial) catch :no_travel(_, _) {
+  cycle = timetable.safe_cycle(trial) catch _ {
     @has_blanks = true
     return
   }

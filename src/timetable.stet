@@ -211,7 +211,7 @@ pub fn of(plan: Plan) -> Timetable {
 }
 
 // The cycle time that `of` gives a valid cycle, or none if that wouldn't be safe. This is much
-// quicker, since it doesn't follow the wafers or spare the late ones.
+// quicker, since it doesn't follow the wafers or spare the late ones. It fails if a trip is blank.
 pub fn safe_cycle(plan: Plan) -> Int? {
   found = try solve(plan, legs_of(plan), limits_of(plan))
   if found.period == 0 { none } else { found.period }

@@ -3,8 +3,10 @@ import extra/term_ui as ui
 import extra/tui { Style }
 import ./app { App }
 import ./fields { Field }
+import ./listing
 import ./review
 import ./rows { Correction }
+import ./search { Shortlist }
 import ./sheets { Sheet, alarm }
 import ./timetable
 
@@ -22,6 +24,7 @@ const help = """
   a, d             add or delete a move or a chamber
   K, J             shift a move up or down
   f                copy a travel time to every blank (?)
+  o                find the best orders of moves
   u, r             undo, redo
   s, x, q          save, export the sequence, quit
 
@@ -56,6 +59,7 @@ pub fn show(edit app: App, file_name: Str) {
     :confirming_quit => quit_dialog(edit app)
     :confirming_overwrite => overwrite_dialog(edit app)
     :reading_help => help_dialog(edit app)
+    :choosing_order(best, selected) => orders_dialog(edit app, best, selected)
   }
 }
 
@@ -95,6 +99,7 @@ fn browse(edit app: App) {
   }
 
   edit_rows(edit app)
+  if ui.is_pressed(:char('o')) { find_orders(edit app) }
   if ui.is_pressed(:char('u')) { app.undo() }
   if ui.is_pressed(:char('r')) { app.redo() }
   if ui.is_pressed(:char('s'), help: "save") { app.request = :save }
@@ -139,6 +144,29 @@ fn help_dialog(edit app: App) {
     if ui.is_pressed(:escape) or ui.is_pressed(:char('?')) or ui.is_pressed(:char('q')) {
       app.mode = :browsing
     }
+  })
+}
+
+fn find_orders(edit app: App) {
+  best = search.best_orders(app.review.plan) catch reason {
+    return app.refuse(listing.why_unsearchable(reason))
+  }
+
+  app.list_orders(best)
+}
+
+// With its border this takes at most 10 rows, so all of it shows on the least terminal.
+fn orders_dialog(edit app: App, best: Shortlist, selected: Size) {
+  ui.row(padding: (1, 0), () => ui.key_help())
+  ui.dialog("orders", "Best orders", width: :fixed(80), () => {
+    for at, line in listing.lines(best) {
+      ui.label(line, style: Style { bold: at == 0, reverse: at == selected + 1 })
+    }
+
+    for remark in listing.remarks(best, app.review) { ui.label(remark) }
+    if ui.is_pressed(:up) or ui.is_pressed(:char('k')) { app.move_in_orders(-1) }
+    if ui.is_pressed(:down) or ui.is_pressed(:char('j')) { app.move_in_orders(1) }
+    if ui.is_pressed(:escape, help: "close") { app.mode = :browsing }
   })
 }
 
@@ -222,8 +250,9 @@ fn rule(app: App, titled: [Sheet]) {
 
 fn sheet(app: App, shown: Sheet, height: ui.Length) {
   grid = shown.grid(app.review.plan)
+  has_focus = shown == app.sheet and app.mode is not :choosing_order(_, _)
   ui.canvas(height: height, (edit frame) => {
-    grid.draw(edit frame, app.cursor_in(shown), shown == app.sheet, (row, column) => {
+    grid.draw(edit frame, app.cursor_in(shown), has_focus, (row, column) => {
       shown.cell(app.review, row, column)
     })
   })
