@@ -6,7 +6,7 @@ import ./plan { Plan }
 import ./review { Review }
 import ./rows { Correction }
 import ./rules { stations_exist }
-import ./search { Shortlist }
+import ./search { Offer, Shortlist }
 import ./sheets { Sheet }
 
 pub type Mode =
@@ -203,6 +203,16 @@ pub fn App.move_in_orders(edit self, down: Int) {
   if edit @mode is :choosing_order(best, selected) and 0 <= selected + down < best.offers.size {
     selected += down
   }
+}
+
+// The sheet is switched first, so that undo and redo show the moves too.
+pub fn App.take_order(edit self, offer: Offer) {
+  require offer.moves.all(move => @review.plan.has(move.from) and @review.plan.has(move.to))
+
+  @mode = :browsing
+  @sheet = :moves
+  @change_to(Plan { ..@review.plan, moves: offer.moves })
+  @put_cursor(:moves, 1, 1)
 }
 
 // Every edit comes through here, so that it can be undone.

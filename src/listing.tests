@@ -2,9 +2,11 @@
 import extra/term_ui as ui
 import extra/tui
 import ./app { App }
-import ./plan { Chamber, Millis, Plan, Step }
+import ./export
+import ./plan { Chamber, Millis, Move, Plan, Step }
+import ./queues
 import ./rows
-import ./samples { plan_of, tool_of }
+import ./samples { plan_of, random_tool, tool_of }
 import ./view
 
 const down = "\x1b[B"
@@ -206,4 +208,62 @@ test "from 80 by 10 up, the fullest list shows whole, and only its chosen line i
     "Yours: 0.00 wafers/hour · None of these beats yours.",
     "Orders that need a blank travel time were left out.",
   ]
+}
+
+fn moves_of(words: Str) -> List<Move> { plan_of(words, []).moves }
+
+fn moves_after(keys: Str, start: Plan) -> List<Move> {
+  var app = App.new(start)
+  _ = press(edit app, keys)
+  app.review.plan.moves
+}
+
+test "Enter takes an order in one step of undo, or in none if I have it already" {
+  var app = App.new(plan.example())
+  taken = press(edit app, "\tjll1s\ro\r").text()
+  expect app.review.plan.moves == moves_of("iA Co AB BC")
+  expect taken.contains("Cycle 74,000 ms") and taken.contains("✓")
+  expect export.sequence(app.review.plan) succeeds
+
+  undone = press(edit app, "o\ru").text()
+  expect app.review.plan == with_quick_rinse() and undone.contains("✗") and app.sheet == :moves
+  expect press(edit app, "r").text() == taken
+}
+
+test "taking an order goes to move 1, even if the moves stay as they are" {
+  var app = App.new(plan.example())
+  frame = press(edit app, each("", "o\r") + "jjl\t\to\r")
+  expect app.sheet == :moves and app.cursor().row == 1 and ui.highlighted_text(frame).trim() == "In"
+}
+
+test "two orders with one round differ in which parallel chamber is emptied" {
+  expect moves_after("o\r", with_etch2(1_500)) == moves_of("iA Co BC DB iD Co BC AB")
+  expect moves_after("ojjjj\r", with_etch2(1_500)) == moves_of("iA Co BC AB iD Co BC DB")
+}
+
+test "steps of two and three chambers make six wafers in a cycle" {
+  var app = App.new(six_chambers())
+  expect press(edit app, "o\r").text().contains("Cycle 186,000 ms for 6 wafers")
+  moves = app.review.plan.moves
+  expect moves.size == 24 and moves[..8] == moves_of("iA Fo BE DF iB Fo AC EF")
+}
+
+test "every line gets a ✓ with the figures that it showed, and only the moves change" (seed: u64) {
+  set_time_limit(120s)
+  start = random_tool(seed)
+  played = queues.all_orders(start)
+  for at in 0..search.best_orders(start).offers.size {
+    var app = App.new(start)
+    shown = squeezed(ui.highlighted_text(press(edit app, "o" + "j".repeat(at))))
+    expect app.review.plan == start
+
+    [output, cycle, _, held, ..] = shown.words().list() else panic("a line has five columns")
+    screen = press(edit app, "\r").text()
+    expect screen.contains("✓") and screen.contains("Cycle {cycle} ms")
+    expect screen.contains("· {output} wafers/hour")
+    expect Plan { ..app.review.plan, moves: [] } == start
+    expect played.any(one => one.moves == app.review.plan.moves and "{one.held}" == held)
+    expect press(edit app, "o").text().contains("None of these beats yours.")
+      == list_for(start)[0].starts_with("{output} {cycle} ")
+  }
 }

@@ -166,6 +166,7 @@ fn orders_dialog(edit app: App, best: Shortlist, selected: Size) {
     for remark in listing.remarks(best, app.review) { ui.label(remark) }
     if ui.is_pressed(:up) or ui.is_pressed(:char('k')) { app.move_in_orders(-1) }
     if ui.is_pressed(:down) or ui.is_pressed(:char('j')) { app.move_in_orders(1) }
+    if ui.is_pressed(:enter, help: "take this order") { app.take_order(best.offers[selected]) }
     if ui.is_pressed(:escape, help: "close") { app.mode = :browsing }
   })
 }
