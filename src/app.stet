@@ -1,7 +1,7 @@
 // The state of the interface, and what the user can do to it. There are no ports here.
 import ./fields { Field }
 import ./grid { Cursor }
-import ./listing
+import ./listing { Finding }
 import ./plan { Plan }
 import ./review { Review }
 import ./rows { Correction }
@@ -18,8 +18,8 @@ pub type Mode =
   | reading_help
   | choosing_order(Shortlist, selected: Size)
 
-// Work on files, which the view asks main to do.
-pub type Request = save | overwrite | save_and_quit | export
+// Work that's slow or uses files, which the view asks main to do.
+pub type Request = save | overwrite | save_and_quit | export | find_orders
 
 // A line for the user, which stays until the next key.
 pub data Notice { text: Text, is_error: Bool = false }
@@ -193,9 +193,11 @@ pub fn App.fill_travel(edit self) {
   }
 }
 
-pub fn App.list_orders(edit self, take best: Shortlist) {
-  if best.offers.is_empty() { return @refuse(listing.why_empty(best)) }
-  @mode = :choosing_order(best, 0)
+pub fn App.list_orders(edit self, take finding: Finding) {
+  match take finding {
+    :found(best) => @mode = :choosing_order(best, 0)
+    :nothing_to_list(why) => @refuse(why)
+  }
 }
 
 // The selection stops at the list's ends.

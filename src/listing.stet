@@ -1,12 +1,28 @@
 // What's said about the best orders: the list's lines, its remarks, and why there may be none.
 import unicode
-import ./recipe { Unsearchable, max_chambers, max_steps }
+import ./plan { Plan }
+import ./recipe { max_chambers, max_steps }
 import ./report { wafers_per_cycle }
 import ./review { Review }
 import ./search { Offer, Shortlist }
 
 const headings: List<Text> = ["Wafers/hour", "Cycle ms", "Travel ms", "Wafers", "Round"]
 const blank_remark = "Orders that need a blank travel time were left out."
+
+pub type Finding = found(Shortlist) | nothing_to_list(why: Text)
+
+// This takes seconds for the largest tools.
+pub fn find(plan: Plan) -> Finding {
+  best = search.best_orders(plan) catch reason {
+    return :nothing_to_list(match reason {
+      :missing_step(step) => "No chamber does step {step}."
+      :too_large => "Orders can be found for up to {max_steps} steps and {max_chambers} chambers."
+    })
+  }
+
+  if not best.offers.is_empty() { return :found(best) }
+  :nothing_to_list("No order was found.{if best.has_blanks { " {blank_remark}" } else { "" }}")
+}
 
 // The headings come first, and then a line for each offer.
 pub fn lines(best: Shortlist) -> List<Text> {
@@ -42,15 +58,4 @@ fn comparison(best: Shortlist, yours: Review) -> Text {
   })
 
   if is_beaten { output } else { "{output} · None of these beats yours." }
-}
-
-pub fn why_empty(best: Shortlist) -> Text {
-  if best.has_blanks { "No order was found. {blank_remark}" } else { "No order was found." }
-}
-
-pub fn why_unsearchable(reason: Unsearchable) -> Text {
-  match reason {
-    :missing_step(step) => "No chamber does step {step}."
-    :too_large => "Orders can be found for up to {max_steps} steps and {max_chambers} chambers."
-  }
 }

@@ -1,4 +1,4 @@
-// These tests press o in the real view, and read the screen.
+// These tests press o in the real view, serve its request as main would, and read the screen.
 import extra/term_ui as ui
 import extra/tui
 import ./app { App }
@@ -16,7 +16,13 @@ const escape = "\x1b"
 fn press(edit app: App, keys: Str, size: (Int, Int) = (80, 24)) -> tui.Frame {
   var session = ui.Session.new(size)
   session.send_keys(keys, uses_alt: false)
-  session.render((edit provider) => with ui.View = edit provider { view.show(edit app, "t.json") })
+  session.render((edit provider) => with ui.View = edit provider {
+    view.show(edit app, "t.json")
+    if app.request == :find_orders {
+      app.request = none
+      app.list_orders(find(app.review.plan))
+    }
+  })
 }
 
 fn squeezed(line: Str) -> Text { line.words().list().join(" ") }

@@ -2,6 +2,7 @@
 //
 // Shows a wafer robot's move table on the terminal, and keeps it in FILE.
 import cli
+import cores
 import io
 import screen_io { ScreenIo }
 import terminal
@@ -9,6 +10,7 @@ import extra/term_ui as ui
 import ./app { App, Request }
 import ./document
 import ./export { NotSafe }
+import ./listing
 import ./plan
 import ./storage { ChangedElsewhere, TableFile, WouldReplaceOther, WouldReplaceTable }
 import ./view
@@ -74,6 +76,17 @@ fn export_sequence(edit app: App, path: Path, target: Path) {
   app.tell("Exported {target.display()}.")
 }
 
+// The view waits for the search, so that keys which are typed ahead reach the list. It can't draw
+// meanwhile, so the foot is written here. Another thread searches, so that a signal can stop that
+// in time to keep unsaved changes.
+fn find_orders(edit app: App) {
+  (_, last_row) = ScreenIo.size()
+  _ = ScreenIo.draw("\x1b[{last_row};1H\x1b[0m\x1b[2K Searching…")
+  tool = app.review.plan
+  if cores.compute(() => listing.find(tool)) is some(finding) { app.list_orders(finding) }
+  ui.repaint()
+}
+
 fn serve(edit state: State, request: Request, path: Path, target: Path) {
   claim before TableFile.save(_, _, _, overwrites) { overwrites == (request == :overwrite) }
 
@@ -82,6 +95,7 @@ fn serve(edit state: State, request: Request, path: Path, target: Path) {
     :overwrite => _ = save(edit state, path, true)
     :save_and_quit => if save(edit state, path, false) { ui.quit() }
     :export => export_sequence(edit state.app, path, target)
+    :find_orders => find_orders(edit state.app)
   }
 }
 

@@ -149,6 +149,31 @@ test "x exports the sequence, and leaves it alone once a wafer overstays" with s
   })
 }
 
+test "o says that it's searching, keys typed ahead reach the list, and only x writes a file"
+    with scenarios {
+  scenarios.run(main, autostart: false, () => {
+    app = start("t.json")
+    press(app, "\tjll1s\roj\r", "Cycle 98,000 ms")
+    expect app.terminal_output().contains("Searching…") and not screen(app).contains("Searching")
+    press(app, "o", "Best orders")
+    press(app, "\r", "Cycle 74,000 ms")
+    expect read_file("t.json") is none and read_file("t.cycle.csv") is none
+
+    press(app, "x", "Exported")
+    expect read_file("t.cycle.csv") is some(text) and text.contains(",74000,")
+    expect exit_code(app, "qn") == 0
+  })
+}
+
+test "a search with nothing to list gives the foot back" with scenarios {
+  scenarios.run(main, autostart: false, () => {
+    app = start("t.json")
+    press(app, "\tjl3\ro", "No chamber does step 2.")
+    expect screen(app).contains("q quit") and not screen(app).contains("Searching")
+    expect exit_code(app, "qn") == 0
+  })
+}
+
 test "an export never replaces the table" with scenarios {
   scenarios.run(main, autostart: false, () => {
     app = start("t.json --export ./t.json")

@@ -99,7 +99,7 @@ fn browse(edit app: App) {
   }
 
   edit_rows(edit app)
-  if ui.is_pressed(:char('o')) { find_orders(edit app) }
+  if ui.is_pressed(:char('o')) { app.request = :find_orders }
   if ui.is_pressed(:char('u')) { app.undo() }
   if ui.is_pressed(:char('r')) { app.redo() }
   if ui.is_pressed(:char('s'), help: "save") { app.request = :save }
@@ -147,14 +147,6 @@ fn help_dialog(edit app: App) {
   })
 }
 
-fn find_orders(edit app: App) {
-  best = search.best_orders(app.review.plan) catch reason {
-    return app.refuse(listing.why_unsearchable(reason))
-  }
-
-  app.list_orders(best)
-}
-
 // With its border this takes at most 10 rows, so all of it shows on the least terminal.
 fn orders_dialog(edit app: App, best: Shortlist, selected: Size) {
   ui.row(padding: (1, 0), () => ui.key_help())
@@ -166,6 +158,8 @@ fn orders_dialog(edit app: App, best: Shortlist, selected: Size) {
     for remark in listing.remarks(best, app.review) { ui.label(remark) }
     if ui.is_pressed(:up) or ui.is_pressed(:char('k')) { app.move_in_orders(-1) }
     if ui.is_pressed(:down) or ui.is_pressed(:char('j')) { app.move_in_orders(1) }
+
+    // allow(slow-guard): It looks at one order's moves, once, when that order is taken.
     if ui.is_pressed(:enter, help: "take this order") { app.take_order(best.offers[selected]) }
     if ui.is_pressed(:escape, help: "close") { app.mode = :browsing }
   })

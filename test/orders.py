@@ -1,0 +1,63 @@
+#!/usr/bin/env python3
+"""Has the built program search the largest tools, and stops it in the middle of a search."""
+import contextlib, fcntl, json, os, pty, random, resource, select, signal, struct, subprocess, termios
+
+
+def tool(counts, max_wait):
+    """It has so many chambers at each step, and no moves."""
+    rng = random.Random(1)
+    chambers = [
+        {"name": f"S{step}.{n}", "step": step, "process_ms": 40_000 * count + rng.randrange(9_000), "max_wait_ms": max_wait}
+        for step, count in enumerate(counts, 1)
+        for n in range(count)
+    ]
+    names = ["In"] + [chamber["name"] for chamber in chambers] + ["Out"]
+    travel = [{"from": a, "to": b, "ms": rng.randrange(500, 2_500)} for a in names for b in names if a != b]
+    return {"chambers": chambers, "moves": [], "travel": travel, "pick_ms": 700, "place_ms": 900}
+
+
+@contextlib.contextmanager
+def opened(plan):
+    """Yields the program, and a function that types keys and waits for texts to be drawn."""
+    with open("tool.json", "w") as file:
+        json.dump(plan, file)
+    ours, theirs = pty.openpty()
+    fcntl.ioctl(theirs, termios.TIOCSWINSZ, struct.pack("HHHH", 24, 80, 0, 0))
+    child = subprocess.Popen([os.environ["PROGRAM"], "tool.json"], stdin=theirs, stdout=theirs)
+
+    def press(keys, *texts):
+        os.write(ours, keys.encode())
+        drawn = b""
+        while not all(text.encode() in drawn for text in texts):
+            assert select.select([ours], [], [], 60)[0], f"it never showed {texts}"
+            drawn += os.read(ours, 1 << 16)
+
+    try:
+        press("", "There are no moves yet")
+        yield child, press
+    finally:
+        child.kill()
+        child.wait()
+
+
+def processor_seconds():
+    return sum(resource.getrusage(resource.RUSAGE_CHILDREN)[:2])
+
+
+# These have six chambers, the longest cycle, and the most moves in all their orders together.
+SLOWEST = [3, 1, 2, 1, 1, 2, 1, 1]
+for counts, seconds in [([1] * 6, 0.5), ([3, 4, 5], 10), (SLOWEST, 10)]:
+    began = processor_seconds()
+    with opened(tool(counts, 60_000)) as (_, press):
+        press("o", "Searching…", "Best orders")
+        press("\r", "no wafer waits too long")
+    spent = processor_seconds() - began
+    print(f"{counts}: {spent:.2f} s")
+    assert spent < seconds
+
+with opened(tool(SLOWEST, None)) as (child, press):
+    press("\tll7\ro", "Searching…")
+    child.send_signal(signal.SIGTERM)
+    assert child.wait(10) == -signal.SIGTERM
+with open("tool.unsaved-1.json") as file:
+    assert json.load(file)["chambers"][0]["process_ms"] == 7
