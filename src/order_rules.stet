@@ -2,6 +2,8 @@
 // that they judge, and call none of it.
 import ./plan { Move, Plan, Station }
 import ./recipe { Order, Recipe }
+import ./rules { has_trips, trip_time }
+import ./search { Offer }
 
 pub spec fn is_missing(plan: Plan, step: Int) -> Bool {
   step >= 1
@@ -93,5 +95,32 @@ pub spec fn are_moves_of(steps: Recipe, order: Order, moves: [Move]) -> Bool {
 pub spec fn has_no_repeats(lists: [List<Int>]) -> Bool {
   every one in 0..lists.size {
     every other in 0..one { lists[one] != lists[other] }
+  }
+}
+
+pub spec fn has_all_trips(plan: Plan) -> Bool {
+  every row in 0..plan.moves.size { has_trips(plan, row) }
+}
+
+pub spec fn total_travel(plan: Plan) -> Int {
+  range_list(0, plan.moves.size).sum(row => travel_in(plan, row))
+}
+
+// A move's empty trip and its loaded one.
+pub spec fn travel_in(plan: Plan, row: Int) -> Int {
+  if not 0 <= row < plan.moves.size { return 0 }
+  move = plan.moves[row]
+  previous = plan.moves[if row == 0 { plan.moves.size - 1 } else { row - 1 }]
+  trip_time(plan, previous.to, move.from) + trip_time(plan, move.from, move.to)
+}
+
+pub spec fn is_better(one: Offer, other: Offer) -> Bool {
+  if one.cycle != other.cycle { return one.cycle < other.cycle }
+  if one.travel != other.travel { return one.travel < other.travel }
+  any row in 0..min(one.moves.size, other.moves.size) {
+    (ours, theirs) = (one.moves[row], other.moves[row])
+    (every earlier in 0..row { one.moves[earlier] == other.moves[earlier] })
+      and (is_higher(ours.from, theirs.from)
+        or (ours.from == theirs.from and is_higher(ours.to, theirs.to)))
   }
 }

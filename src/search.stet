@@ -1,10 +1,15 @@
 // Times every regular order of a tool's moves, and keeps the best safe ones.
 //
 // The largest tools have 645,120 orders. Each takes a few microseconds, so none has to be skipped.
+import ./order_rules {
+  are_moves_of, has_all_trips, is_better, is_round, is_start, total_travel, travel_in,
+}
 import ./plan { Move, Plan, Station }
 import ./recipe { Order, Recipe }
 import ./route
 import ./timetable
+
+part proofs/search
 
 const max_offers = 5
 
@@ -19,27 +24,89 @@ pub data Shortlist {
 }
 
 pub fn best_orders(plan: Plan) -> Shortlist {
-  steps = recipe.of(plan)
-  var best = Shortlist {}, trial = copy plan
-  for round in steps.all_rounds() {
-    for start in steps.all_starts(round) {
-      order = Order { round, start }
-      trial.moves = steps.moves(order)
-      best.weigh(trial, order)
+  // Every offer is a regular order that gets a ✓, with just its cycle time and travel time.
+  claim if succeeds {
+    every offer in result.offers { offer.is_true(plan, recipe.of(plan)) }
+  }
+
+  // They're different orders, the best comes first, and none of the best five is missed.
+  claim if succeeds { are_ranked(result.offers) }
+  claim if succeeds {
+    every other: Offer {
+      if other.is_true(plan, recipe.of(plan)) { is_accounted_for(result.offers, other) }
     }
   }
 
-  for offer in best.offers {
+  claim if succeeds {
+    result.has_blanks == any other: Offer { other.needs_blank(plan, recipe.of(plan)) }
+  }
+
+  claim if recipe.of(plan) returns _ { succeeds }
+
+  steps = recipe.of(plan)
+  var best = Shortlist {}, trial = copy plan
+  rounds = steps.all_rounds()
+  for done, round in rounds {
+    invariant best.is_sound(plan, steps) and identical(trial, Plan { ..plan, moves: trial.moves })
+    invariant every offer in best.offers { rounds[..done].has(offer.order.round) }
+    invariant every other: Offer {
+      if rounds[..done].has(other.order.round) { best.has_weighed(plan, steps, other) }
+    }
+
+    starts = steps.all_starts(round)
+    for tried, start in starts {
+      invariant best.is_sound(plan, steps) and identical(trial, Plan { ..plan, moves: trial.moves })
+      invariant every offer in best.offers {
+        is_past(offer.order, rounds[..done], round, starts[..tried])
+      }
+
+      invariant every other: Offer {
+        if is_past(other.order, rounds[..done], round, starts[..tried]) {
+          best.has_weighed(plan, steps, other)
+        }
+      }
+
+      order = Order { round: copy round, start }
+      best.weigh(plan, steps, order, edit trial)
+    }
+  }
+
+  for checked, offer in best.offers {
+    invariant identical(trial, Plan { ..plan, moves: trial.moves })
+    invariant every at in 0..checked { best.offers[at].is_true(plan, steps) }
+
     trial.moves = offer.moves
     if route.follow(trial).fault is not none { panic("every regular order is a valid cycle") }
+    proof timetable.safe_cycle_is_shown(trial, offer.cycle)
   }
 
   best
 }
 
-// `trial` has the order's moves.
-fn Shortlist.weigh(edit self, trial: Plan, order: Order) {
+// `trial` is a copy of the plan, which gets each order's moves in turn.
+fn Shortlist.weigh(edit self, plan: Plan, steps: Recipe, order: Order, edit trial: Plan) {
+  proved require @is_sound(plan, steps) and identical(trial, Plan { ..plan, moves: trial.moves })
+  proved require is_round(steps, order.round) and is_start(steps, order.round, order.start)
+  proved require every offer in @offers { offer.order != order }
+  claim @is_sound(plan, steps) and identical(trial, Plan { ..plan, moves: trial.moves })
+  claim every offer in @offers { offer.order == order or (old @offers).has(offer) }
+  claim every other: Offer {
+    if other.order == order or (old self).has_weighed(plan, steps, other) {
+      @has_weighed(plan, steps, other)
+    }
+  }
+
+  trial.moves = steps.moves(order)
+  prove every other: Offer {
+    if other.order == order and other.is_regular(steps) {
+      identical(with_moves(plan, other), trial)
+    }
+  } by {
+    moves_are_unique(steps, order, other.moves, trial.moves)
+  }
+
   cycle = timetable.safe_cycle(trial) catch _ {
+    prove Offer { order, moves: trial.moves, cycle: 0, travel: 0 }.needs_blank(plan, steps)
     @has_blanks = true
     return
   }
@@ -50,15 +117,31 @@ fn Shortlist.weigh(edit self, trial: Plan, order: Order) {
 }
 
 fn admit(edit offers: List<Offer>, take offer: Offer) {
-  var at = offers.size
-  while at > 0 and offer.beats(offers[at - 1]) { at -= 1 }
+  proved require are_ranked(offers) and every listed in offers { listed.order != offer.order }
+  claim are_ranked(offers)
+  claim every listed in offers { listed == old offer or (old offers).has(listed) }
+  claim every other: Offer {
+    if other == old offer or is_accounted_for(old offers, other) { is_accounted_for(offers, other) }
+  }
+
+  at = offers.find_where(listed => offer.beats(listed)) else offers.size
+  prove every other: Offer {
+    if at < offers.size and is_better(other, offer) { is_better(other, offers[at]) }
+  } by {
+    better_is_transitive(other, offer, offers[at])
+  }
+
   offers.insert(at, offer)
   offers.truncate(max_offers)
 }
 
 fn travel_of(plan: Plan) -> Int {
+  claim result == total_travel(plan)
+
   var total = 0
   for row, move in plan.moves {
+    invariant total == range_list(0, row).sum(done => travel_in(plan, done))
+
     previous = plan.moves[if row == 0 { plan.moves.size - 1 } else { row - 1 }]
     total += trip(plan, previous.to, move.from) + trip(plan, move.from, move.to)
   }
@@ -71,6 +154,8 @@ fn trip(plan: Plan, from: Station, to: Station) -> Int {
 }
 
 fn Offer.beats(self, other: Offer) -> Bool {
+  claim result == is_better(self, other)
+
   if @cycle != other.cycle { return @cycle < other.cycle }
   if @travel != other.travel { return @travel < other.travel }
   for row, ours in @moves {

@@ -87,6 +87,21 @@ pub spec fn is_safe(plan: Plan) -> Bool {
   }
 }
 
+// The shortest cycle in which these moves keep every limit, if they need no blank trip and take
+// time.
+pub spec fn is_safe_cycle(plan: Plan, cycle: Int) -> Bool {
+  (every row in 0..plan.moves.size { has_trips(plan, row) })
+    and (any row in 0..plan.moves.size { rules.takes_time(plan, row) })
+    and (any timing: Solution { timing.period == cycle and is_in_time(plan, timing) })
+    and every other: Solution {
+      if is_in_time(plan, other) { cycle <= other.period }
+    }
+}
+
+spec fn is_in_time(plan: Plan, timing: Solution) -> Bool {
+  can_use(plan, timing) and keeps_limits(plan, timing.times, timing.period)
+}
+
 pub spec fn is_best(plan: Plan, picks: [Int], cycle: Int) -> Bool {
   every other: Solution {
     if other.period >= 0 and can_run(plan, other.times, other.period) {
@@ -213,7 +228,27 @@ pub fn of(plan: Plan) -> Timetable {
 // The cycle time that `of` gives a valid cycle, or none if that wouldn't be safe. This is much
 // quicker, since it doesn't follow the wafers or spare the late ones. It fails if a trip is blank.
 pub fn safe_cycle(plan: Plan) -> Int? {
-  found = try solve(plan, legs_of(plan), limits_of(plan))
+  claim succeeds == every row in 0..plan.moves.size { has_trips(plan, row) }
+  claim if succeeds and result is some(cycle) { is_safe_cycle(plan, cycle) }
+  claim every cycle: Int {
+    if is_safe_cycle(plan, cycle) { succeeds and result is some(given) and given == cycle }
+  }
+
+  (legs, wanted) = (legs_of(plan), limits_of(plan))
+  proof fits_by_legs(plan, legs, wanted)
+  prove every other: Solution { is_in_time(plan, other) == fits(plan, wanted, other) } by {
+    legs_follow_rules(plan, legs, wanted, other.times, other.period)
+  }
+
+  found = try solve(plan, legs, wanted)
+  prove is_in_time(plan, found)
+  proof time_needs_a_cycle(plan, legs, found.times, found.period)
+  prove if every row in 0..legs.size { not rules.takes_time(plan, row) } { found.period == 0 } by {
+    at_once = Solution { period: 0, times: legs.map(_ => 0), critical: [] }
+    prove runs(legs, at_once.times, 0) and keeps(legs, wanted, at_once.times, 0)
+    prove fits(plan, wanted, at_once)
+  }
+
   if found.period == 0 { none } else { found.period }
 }
 

@@ -208,3 +208,14 @@ proof fn rows_are_true(
     only_stay(plan, legs, picks, cycle, row)
   }
 }
+
+// A table with these moves gets a ✓, and just this cycle time.
+pub proof fn safe_cycle_is_shown(plan: Plan, cycle: Int) {
+  require rules.is_valid_cycle(plan), is_safe_cycle(plan, cycle)
+  claim is_safe(plan)
+  claim if of(plan) returns shown { shown.cycle == cycle }
+
+  prove if of(plan) returns shown {
+    is_in_time(plan, Solution { period: shown.cycle, times: shown.picks(), critical: [] })
+  }
+}
