@@ -202,6 +202,8 @@ pub fn App.list_orders(edit self, take finding: Finding) {
 
 // The selection stops at the list's ends.
 pub fn App.move_in_orders(edit self, down: Int) {
+  claim identical(self, App { ..old self, mode: @mode })
+
   if edit @mode is :choosing_order(best, selected) and 0 <= selected + down < best.offers.size {
     selected += down
   }
@@ -210,6 +212,7 @@ pub fn App.move_in_orders(edit self, down: Int) {
 // The sheet is switched first, so that undo and redo show the moves too.
 pub fn App.take_order(edit self, offer: Offer) {
   require offer.moves.all(move => @review.plan.has(move.from) and @review.plan.has(move.to))
+  claim @review.plan == Plan { ..(old self).review.plan, moves: offer.moves }
 
   @mode = :browsing
   @sheet = :moves

@@ -80,6 +80,9 @@ fn export_sequence(edit app: App, path: Path, target: Path) {
 // meanwhile, so the foot is written here. Another thread searches, so that a signal can stop that
 // in time to keep unsaved changes.
 fn find_orders(edit app: App) {
+  claim identical(app.review.plan, (old app).review.plan)
+  claim never uses files
+
   (_, last_row) = ScreenIo.size()
   _ = ScreenIo.draw("\x1b[{last_row};1H\x1b[0m\x1b[2K Searching…")
   tool = app.review.plan
