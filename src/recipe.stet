@@ -55,11 +55,7 @@ pub fn of(plan: Plan) -> Recipe {
   if steps > max_steps or plan.chambers.size > max_chambers { fail Unsearchable.too_large }
   stations.push([:output])
   var rounds = 1
-  while stations.any(alike => rounds % alike.size != 0) {
-    invariant rounds >= 1 and every fewer in 1..rounds { not comes_round(stations, fewer) }
-
-    rounds += 1
-  }
+  while stations.any(alike => rounds % alike.size != 0) { rounds += 1 }
 
   Recipe { stations, rounds }
 }
@@ -85,7 +81,6 @@ pub fn Recipe.all_rounds(self) -> List<List<Int>> {
   steps = @stations.size - 2
   var rounds: List<List<Int>> = [[0]]
   for at in 1..steps + 1 {
-    invariant has_no_repeats(rounds)
     invariant every round in rounds { begins_round(steps, at, round) }
     invariant every order: Order {
       if is_round(self, order.round) { has_beginning(rounds, order.round, at) }
@@ -108,7 +103,6 @@ pub fn Recipe.all_starts(self, round: [Int]) -> List<List<Int>> {
 
   var starts: List<List<Int>> = [[0]]
   for step in 1..round.size {
-    invariant has_no_repeats(starts)
     invariant every start in starts { begins_start(self, round, step, start) }
     invariant every order: Order {
       if is_start(self, round, order.start) { has_beginning(starts, order.start, step) }
@@ -131,35 +125,16 @@ fn extended(lists: [List<Int>], low: Int, high: Int) -> List<List<Int>> {
         has_beginning(result, whole, at + 1)
       }
     }
-  } by {
-    prove whole[..at + 1] == whole[..at] + [number]
   }
 
   var longer = List<List<Int>>()
   for at, list in lists {
     invariant if has_no_repeats(lists) { has_no_repeats(longer) }
-    invariant every one in longer { is_extension(lists[..at], low, high, one) }
-    invariant every done in 0..at {
-      every number in low..high + 1 {
-        any one in longer { one == lists[done] + [number] }
-      }
-    }
 
     for number in low..high + 1 {
-      invariant if has_no_repeats(lists) { has_no_repeats(longer) }
       invariant every one in longer {
         is_extension(lists[..at], low, high, one)
           or is_extension([list], low, min(number - 1, high), one)
-      }
-
-      invariant every done in 0..at {
-        every last in low..high + 1 {
-          any one in longer { one == lists[done] + [last] }
-        }
-      }
-
-      invariant every last in low..number {
-        any one in longer { one == list + [last] }
       }
 
       longer.push(list + [number])

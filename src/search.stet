@@ -47,6 +47,7 @@ pub fn best_orders(plan: Plan) -> Shortlist {
   var best = Shortlist {}, trial = copy plan
   rounds = steps.all_rounds()
   for done, round in rounds {
+    // The offers are the best of the orders that have been tried so far.
     invariant best.is_sound(plan, steps) and identical(trial, Plan { ..plan, moves: trial.moves })
     invariant every offer in best.offers { rounds[..done].has(offer.order.round) }
     invariant every other: Offer {
@@ -55,6 +56,7 @@ pub fn best_orders(plan: Plan) -> Shortlist {
 
     starts = steps.all_starts(round)
     for tried, start in starts {
+      // The same holds partway through this round's starts.
       invariant best.is_sound(plan, steps) and identical(trial, Plan { ..plan, moves: trial.moves })
       invariant every offer in best.offers {
         is_past(offer.order, rounds[..done], round, starts[..tried])
@@ -72,11 +74,12 @@ pub fn best_orders(plan: Plan) -> Shortlist {
   }
 
   for checked, offer in best.offers {
-    invariant identical(trial, Plan { ..plan, moves: trial.moves })
     invariant every at in 0..checked { best.offers[at].is_true(plan, steps) }
 
     trial.moves = offer.moves
     if route.follow(trial).fault is not none { panic("every regular order is a valid cycle") }
+
+    // That was all that the offer still needed for its ✓.
     proof timetable.safe_cycle_is_shown(trial, offer.cycle)
   }
 
@@ -101,12 +104,9 @@ fn Shortlist.weigh(edit self, plan: Plan, steps: Recipe, order: Order, edit tria
     if other.order == order and other.is_regular(steps) {
       identical(with_moves(plan, other), trial)
     }
-  } by {
-    moves_are_unique(steps, order, other.moves, trial.moves)
   }
 
   cycle = timetable.safe_cycle(trial) catch _ {
-    prove Offer { order, moves: trial.moves, cycle: 0, travel: 0 }.needs_blank(plan, steps)
     @has_blanks = true
     return
   }

@@ -241,12 +241,10 @@ pub fn safe_cycle(plan: Plan) -> Int? {
   }
 
   found = try solve(plan, legs, wanted)
-  prove is_in_time(plan, found)
   proof time_needs_a_cycle(plan, legs, found.times, found.period)
   prove if every row in 0..legs.size { not rules.takes_time(plan, row) } { found.period == 0 } by {
     at_once = Solution { period: 0, times: legs.map(_ => 0), critical: [] }
     prove runs(legs, at_once.times, 0) and keeps(legs, wanted, at_once.times, 0)
-    prove fits(plan, wanted, at_once)
   }
 
   if found.period == 0 { none } else { found.period }

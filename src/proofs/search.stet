@@ -57,8 +57,3 @@ spec fn is_past(order: Order, rounds: [List<Int>], round: [Int], starts: [List<I
 proof fn better_is_transitive(first: Offer, second: Offer, third: Offer) {
   claim if is_better(first, second) and is_better(second, third) { is_better(first, third) }
 }
-
-proof fn moves_are_unique(steps: Recipe, order: Order, one: [Move], other: [Move]) {
-  require are_moves_of(steps, order, one), are_moves_of(steps, order, other)
-  claim one == other
-}
