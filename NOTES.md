@@ -2,7 +2,10 @@
 
 ## Open questions about the spec
 
-None.
+- May wafers leave without the last step while all of its chambers are out of service? Checking the table
+  "for the chambers that remain" could mean that, but it would break rule 2, so they may not. With the
+  example's Dry down, Rinse to Out "skips step 3", and `o` says "No chamber does step 3." To drop a step
+  from the recipe, delete its chambers.
 
 ## Rules that must always hold
 
@@ -22,6 +25,9 @@ None.
     showed.
 11. None of the five best safe orders is ever missed.
 12. Looking at orders never changes my table, and taking one changes only its moves.
+13. No order that I'm offered, and no sequence that's exported, moves a wafer into or out of a chamber
+    that's out of service.
+14. Taking a chamber out of service and putting it back leaves my table just as it was.
 
 ## Other rules
 
@@ -34,7 +40,8 @@ None.
   step number work in parallel.
 - The table covers only the repeating cycle, and not filling or emptying the tool.
 - In always has a wafer, and Out always has room. Out follows the highest step of any chamber, even
-  one that no move uses.
+  one that no move uses or that's out of service.
+- A chamber that's out of service can still be chosen for a move, by typing, by Space or by `a`.
 - The wafers at the start are numbered from the last step back, and those in parallel chambers in the
   order that the chambers are listed, whichever was loaded first. Each new wafer gets the next number.
 - A wait that equals its limit is allowed.
@@ -57,8 +64,8 @@ None.
   From, or else whose To, is higher on the Travel sheet is listed first.
 - The remark on blank travel times is made if any order needs one, even an order that couldn't be safe.
 - "None of these beats yours." needs a ✓, and compares the outputs exactly, not as rounded.
-- With nothing to list, `o` names the lowest step that no chamber does, or else says that the tool is too
-  large, or else that no order was found.
+- With nothing to list, `o` names the lowest step that no chamber in service does, or else says that the
+  tool is too large, or else that no order was found.
 - Taking an order is one step of undo, which goes back to Moves, or none if those are the moves already.
 - Keys that are pressed during a search take effect when it ends.
 - A message at the foot of the screen is cut short if it would hide the selected row.
