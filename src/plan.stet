@@ -16,6 +16,8 @@ pub data Chamber {
   process: Millis = 0,
   // The longest that a finished wafer may stay, or none if it may stay for ever.
   max_wait: Millis? = none,
+  // It's out of service, so no move may use it. Its step is still part of the recipe.
+  is_down: Bool = false,
 }
 
 pub data Move { from: Station, to: Station }
@@ -33,6 +35,10 @@ pub fn Plan.has(self, station: Station) -> Bool {
   claim result == exists_in(self, station)
 
   if station is :chamber(index) { index < @chambers.size } else { true }
+}
+
+pub fn Plan.is_down(self, station: Station) -> Bool {
+  station is :chamber(index) and @chambers[index].is_down
 }
 
 pub fn Plan.name_of(self, station: Station) -> Text {

@@ -64,6 +64,7 @@ pub fn Review.problem(self) -> Text? {
 pub fn Review.is_at_fault(self, row: Size) -> Bool {
   match @outcome {
     :timed(times) => times.rows[row].overstay > 0
+    :blocked(:route(:out_of_service(at, _))) => at == row
     :blocked(:route(:wrong_step(at) | :source_empty(at) | :destination_full(at))) => at == row
     :blocked(_) => false
   }
@@ -72,6 +73,7 @@ pub fn Review.is_at_fault(self, row: Size) -> Bool {
 fn Review.fault_words(self, fault: Fault) -> Text {
   match fault {
     :no_moves => "There are no moves yet."
+    :out_of_service(row, station) => "Move {row + 1}: {@plan.name_of(station)} is out of service."
     :wrong_step(row) => "Move {row + 1}: {@wrong_step_words(@plan.moves[row])}."
     :source_empty(row) => "Move {row + 1}: {@plan.name_of(@plan.moves[row].from)} is empty."
     :destination_full(row) =>

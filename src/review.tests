@@ -1,5 +1,5 @@
 import ./robot { play }
-import ./samples { plan_of, random_plan }
+import ./samples { plan_of, random_plan, with_down }
 
 fn problem_with(moves: Str) -> Text? {
   Review.new(plan_of(moves, [(1, 5, none), (2, 7, none)])).problem()
@@ -23,6 +23,48 @@ test "each fault is put in words" {
   expect problem_with("iA iA") == "Move 2: A already holds a wafer."
   expect problem_with("iA") == "The cycle can't repeat: A starts empty and ends full."
   expect problem_with("Bo") == "The cycle can't repeat: B starts full and ends empty."
+}
+
+// A and B do step 1, C does step 2, and D does step 3.
+fn problem_without(down: Str, moves: Str) -> Text? {
+  start = plan_of(moves, [(1, 5, none), (1, 5, none), (2, 5, none), (3, 5, none)])
+  Review.new(with_down(start, down)).problem()
+}
+
+test "a chamber that's out of service is a move's first fault, and From comes before To" {
+  expect problem_without("A C", "Do AC") == "Move 2: A is out of service."
+  expect problem_without("A C", "Do CA") == "Move 2: C is out of service."
+  expect problem_without("C", each("Do iC", "Do oC", "Do Ci")) == "Move 2: C is out of service."
+  expect problem_without("B", "AC BC") == "Move 2: B is out of service."
+}
+
+test "an earlier move's fault is named before a chamber that's out of service" {
+  expect problem_without("C", "iA iA AC") == "Move 2: A already holds a wafer."
+}
+
+test "a step can't be skipped because its chambers are out of service, even the last" {
+  expect problem_without("A B", "iC CD Do") == "Move 1: In to C skips step 1."
+  expect problem_without("C", "iA AD Do") == "Move 2: A to D skips step 2."
+  expect problem_without("D", "iA AC Co") == "Move 3: C to Out skips step 3."
+  expect problem_without("A B C D", "io") == "Move 1: In to Out skips step 1."
+}
+
+test "a chamber that's down stops the first move that uses it, or else changes nothing" (
+  seed: u64,
+) {
+  before = Review.new(random_plan(seed))
+  moves = before.plan.moves
+  for index, chamber in before.plan.chambers {
+    after = Review.new(with_down(before.plan, chamber.name))
+    match moves.find_where(move => move.from == :chamber(index) or move.to == :chamber(index)) {
+      some(first) => {
+        expect after.problem() == "Move {first + 1}: {chamber.name} is out of service."
+        expect after.summary() == "No cycle time yet"
+        for row in 0..moves.size { expect after.is_at_fault(row) == (row == first) }
+      }
+      none => expect after.outcome == before.outcome and after.route == before.route
+    }
+  }
 }
 
 test "a missing travel time is asked for" {

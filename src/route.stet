@@ -1,8 +1,8 @@
 // Follows the wafers through one cycle, without regard to time.
 import ./plan { Move, Plan, Station }
 import ./rules {
-  are_distinct, can_start_with, carries, is_full, is_next_step, is_valid_cycle, skips_no_step,
-  wafers_in, wafers_seen,
+  are_distinct, avoids_down_chambers, can_start_with, carries, is_full, is_next_step,
+  is_valid_cycle, skips_no_step, wafers_in, wafers_seen,
 }
 
 part proofs/route
@@ -10,6 +10,7 @@ part proofs/route
 // The first thing that makes a cycle impossible. A row is a position in the plan's moves.
 pub type Fault =
   | no_moves
+  | out_of_service(row: Size, station: Station)
   | wrong_step(row: Size)
   | source_empty(row: Size)
   | destination_full(row: Size)
@@ -26,7 +27,7 @@ pub data Route {
   fault: Fault?,
 }
 
-// In is step 0, and Out comes after the highest step that any chamber has.
+// In is step 0, and Out comes after the highest step that any chamber has, even one that's down.
 pub fn step_of(plan: Plan, station: Station) -> Int {
   match station {
     :input => 0
@@ -104,10 +105,13 @@ fn seniority(plan: Plan, full: [Bool], index: Size) -> Int {
 fn refusal(plan: Plan, held: Holdings, row: Size) -> Fault? {
   claim (result is none)
     == (is_next_step(plan, plan.moves[row])
+      and avoids_down_chambers(plan, plan.moves[row])
       and not (plan.moves[row].from is :chamber(source) and held[source] is none)
       and not (plan.moves[row].to is :chamber(target) and held[target] is not none))
 
   move = plan.moves[row]
+  if plan.is_down(move.from) { return :out_of_service(row, move.from) }
+  if plan.is_down(move.to) { return :out_of_service(row, move.to) }
   if step_of(plan, move.to) != step_of(plan, move.from) + 1 { return :wrong_step(row) }
   if move.from is :chamber(source) and held[source] is none { return :source_empty(row) }
   if move.to is :chamber(target) and held[target] is not none { return :destination_full(row) }

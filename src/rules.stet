@@ -26,6 +26,13 @@ spec fn step(plan: Plan, chamber: Size) -> Int {
   if chamber < plan.chambers.size { plan.chambers[chamber].step } else { 0 }
 }
 
+// The move neither picks from nor places in a chamber that's out of service.
+pub spec fn avoids_down_chambers(plan: Plan, move: Move) -> Bool {
+  every index, chamber in plan.chambers {
+    if chamber.is_down { move.from != :chamber(index) and move.to != :chamber(index) }
+  }
+}
+
 // The wafers in a chamber after these moves, if it began with `start`.
 pub spec fn wafers_in(chamber: Size, start: Int, made: [Move]) -> Int {
   start
@@ -47,7 +54,9 @@ pub spec fn is_full(moves: [Move], chamber: Size, made: Int) -> Bool {
 
 pub spec fn is_valid_cycle(plan: Plan) -> Bool {
   plan.moves.size > 0
-    and (every move in plan.moves { is_next_step(plan, move) })
+    and (every move in plan.moves {
+      is_next_step(plan, move) and avoids_down_chambers(plan, move)
+    })
     and every chamber in 0..plan.chambers.size {
       can_start_with(chamber, 0, plan.moves) or can_start_with(chamber, 1, plan.moves)
     }

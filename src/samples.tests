@@ -32,6 +32,16 @@ pub fn plan_of(moves: Str, chambers: [(Step, Millis, Millis?)], travel: Millis =
   plan
 }
 
+// Takes the chambers with these names out of service.
+pub fn with_down(start: Plan, names: Str) -> Plan {
+  var plan = copy start
+  for edit chamber in plan.chambers {
+    if names.words().has(chamber.name) { chamber.is_down = true }
+  }
+
+  plan
+}
+
 type Small = Int where 0 <= it <= 6
 type Process = Int where 0 <= it <= 60
 type Copies = Int where 1 <= it <= 2
