@@ -13,7 +13,15 @@ data Document {
   place_ms: Millis,
 }
 
-data SavedChamber { name: Text, step: Step, process_ms: Millis, max_wait_ms: Millis? }
+data SavedChamber {
+  name: Text,
+  step: Step,
+  process_ms: Millis,
+  max_wait_ms: Millis?,
+  // This is only written if it's true, since older builds refuse a file that has it.
+  out_of_service: Bool?,
+}
+
 data SavedMove { from: Text, to: Text }
 data SavedTrip { from: Text, to: Text, ms: Millis }
 
@@ -28,6 +36,7 @@ pub fn encode(plan: Plan) -> Text {
       step: chamber.step,
       process_ms: chamber.process,
       max_wait_ms: chamber.max_wait,
+      out_of_service: if chamber.is_down { true } else { none },
     }),
     moves: plan.moves.map(move => SavedMove {
       from: plan.name_of(move.from),
@@ -61,6 +70,7 @@ pub fn decode(bytes: [u8]) -> Plan {
       step: saved.step,
       process: saved.process_ms,
       max_wait: saved.max_wait_ms,
+      is_down: saved.out_of_service == true,
     })
   }
 

@@ -1,4 +1,4 @@
-import ./samples { Draw }
+import ./samples { Draw, with_down }
 
 const small = `
   {
@@ -26,6 +26,18 @@ test "a file names its stations" {
 
 test "a plan reads back as it was written" (draw: Draw) {
   expect decode(encode(draw.plan())) == draw.plan()
+}
+
+test "a chamber that's out of service is saved as such, and nothing is said of the others" {
+  down = with_down(plan.example(), "Rinse")
+  expect decode(encode(down)) == down and encode(down).count("out_of_service") == 1
+}
+
+test "a chamber is in service unless its file says that it isn't" {
+  is_down = each(false, true)
+  marked = small.replace(`"step"`, "\"out_of_service\": {is_down}, \"step\"")
+  expect decode(marked).chambers[0].is_down == is_down
+  expect not decode(small).chambers[0].is_down
 }
 
 test "a file that's wrong is refused, with the reason" {
