@@ -5,14 +5,16 @@ import ./recipe { Order, Recipe }
 import ./rules { has_trips, trip_time }
 import ./search { Offer }
 
+// The recipe reaches this step, but no chamber in service does it.
 pub spec fn is_missing(plan: Plan, step: Int) -> Bool {
   step >= 1
-    and (every chamber in plan.chambers { chamber.step != step })
-    and any chamber in plan.chambers { chamber.step > step }
+    and (every chamber in plan.chambers { chamber.step != step or chamber.is_down })
+    and any chamber in plan.chambers { chamber.step >= step }
 }
 
 pub spec fn is_too_large(plan: Plan) -> Bool {
-  plan.chambers.size > 12 or any chamber in plan.chambers { chamber.step > 8 }
+  plan.chambers.count(chamber => not chamber.is_down) > 12
+    or any chamber in plan.chambers { chamber.step > 8 }
 }
 
 // One station's row on the Travel sheet is above the other's.
@@ -21,13 +23,16 @@ pub spec fn is_higher(one: Station, other: Station) -> Bool {
   one != other and (one == :input or other == :output)
 }
 
-// These are all the chambers that do a step, as they're listed.
+// These are all the chambers in service that do a step, as they're listed.
 pub spec fn are_chambers_of(plan: Plan, step: Int, stations: [Station]) -> Bool {
   (every station in stations {
-    station is :chamber(index) and index < plan.chambers.size and plan.chambers[index].step == step
+    station is :chamber(index)
+      and index < plan.chambers.size
+      and plan.chambers[index].step == step
+      and not plan.chambers[index].is_down
   })
     and (every index, chamber in plan.chambers {
-      chamber.step != step or stations.has(:chamber(index))
+      chamber.step != step or chamber.is_down or stations.has(:chamber(index))
     })
     and every at in 1..stations.size { is_higher(stations[at - 1], stations[at]) }
 }

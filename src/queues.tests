@@ -8,7 +8,9 @@ pub fn all_orders(plan: Plan) -> List<Played> {
   var steps: List<List<Station>> = [[:input]]
   while plan.chambers.any(chamber => chamber.step == steps.size) {
     step = steps.size
-    steps.push(plan.stations().filter(at => at is :chamber(i) and plan.chambers[i].step == step))
+    steps.push(plan.stations().filter(at => {
+      at is :chamber(i) and plan.chambers[i].step == step and not plan.chambers[i].is_down
+    }))
   }
 
   var rounds: List<List<Int>> = [[0]], starts: List<List<Int>> = [[0]]

@@ -14,7 +14,7 @@ pub const max_chambers = 12
 pub type Unsearchable = missing_step(Int) | too_large
 
 pub data Recipe {
-  // The stations that do each step, as they're listed. In is step 0, and Out comes last.
+  // Each step's stations that are in service, as they're listed. In is step 0, and Out comes last.
   stations: List<List<Station>>,
   // How many rounds make a cycle.
   rounds: Int,
@@ -37,6 +37,7 @@ pub fn of(plan: Plan) -> Recipe {
     is_too_large(plan) and every step: Int { not is_missing(plan, step) }
   }
 
+  // A chamber that's down counts here, so that wafers can't leave without the last step.
   steps = plan.chambers.map(chamber => Int(chamber.step)).max() else 0
   var stations: List<List<Station>> = [[:input]]
   for step in 1..steps + 1 {
@@ -52,7 +53,8 @@ pub fn of(plan: Plan) -> Recipe {
     stations.push(chambers)
   }
 
-  if steps > max_steps or plan.chambers.size > max_chambers { fail Unsearchable.too_large }
+  in_service = plan.chambers.count(chamber => not chamber.is_down)
+  if steps > max_steps or in_service > max_chambers { fail Unsearchable.too_large }
   stations.push([:output])
   var rounds = 1
   while stations.any(alike => rounds % alike.size != 0) { rounds += 1 }
@@ -65,7 +67,7 @@ fn chambers_of(plan: Plan, step: Int) -> List<Station> {
 
   var found = List<Station>()
   for index, chamber in plan.chambers {
-    if chamber.step == step { found.push(:chamber(index)) }
+    if chamber.step == step and not chamber.is_down { found.push(:chamber(index)) }
   }
 
   found

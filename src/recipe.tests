@@ -1,6 +1,6 @@
 import ./queues
 import ./route
-import ./samples { plan_of, tool_of }
+import ./samples { plan_of, tool_of, with_down }
 
 fn all_cycles(plan: Plan) -> List<List<Move>> {
   recipe = of(plan)
@@ -42,4 +42,16 @@ test "a tool may have 8 steps and 12 chambers, and no more" {
   expect of(tool_of([5, 1, 1, 1, 1, 1, 1, 1])).rounds == 5
   expect of(tool_of([1; 9])) fails :too_large
   expect of(tool_of([13])) fails :too_large
+}
+
+test "only the chambers in service take turns, set the rounds and count toward the 12" {
+  expect all_cycles(with_down(tool_of([3]), "B"))
+    == [moves_of("iA Ao iC Co"), moves_of("iA Co iC Ao")]
+  expect of(with_down(tool_of([14]), "A G")).rounds == 12
+  expect of(with_down(tool_of([14]), "A")) fails :too_large
+}
+
+test "a step whose chambers are all out of service is missing, even the last" {
+  (down, step) = each(("A B", 1), ("C", 2), ("D", 3), ("C D", 2), ("A B C D", 1))
+  expect of(with_down(tool_of([2, 1, 1]), down)) fails :missing_step(named) and named == step
 }

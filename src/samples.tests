@@ -176,6 +176,7 @@ pub fn tool_of(counts: [Int]) -> Plan {
 }
 
 // A tool with no moves. Its times are often so alike that orders tie, and some may be 0 or blank.
+// Chambers may be down, but never all of a step's.
 pub fn random_tool(seed: u64) -> Plan {
   var rng = random.new(seed)
   steps = rng.below(5)
@@ -192,6 +193,12 @@ pub fn random_tool(seed: u64) -> Plan {
   for trip in plan.travel.keys() {
     plan.travel[trip] = least + rng.below(spread)
     if has_blanks and rng.below(20) == 0 { _ = plan.travel.swap_remove(trip) }
+  }
+
+  for index in 0..plan.chambers.size {
+    step = plan.chambers[index].step
+    has_twin = plan.chambers.count(other => other.step == step and not other.is_down) > 1
+    plan.chambers[index].is_down = has_twin and rng.below(5) == 0
   }
 
   plan

@@ -1,5 +1,6 @@
 import ./queues
 import ./review { Review }
+import ./rows
 import ./samples { plan_of, random_tool, tool_of }
 
 // The rank is the cycle, the travel, and then each move's rows on the Travel sheet.
@@ -63,4 +64,28 @@ test "a blank is noted even if its order is unsafe, but not if no order needs it
 test "the table's own moves make no difference" {
   plan = tool_of([2, 1])
   expect best_orders(Plan { ..plan, moves: plan_of("oA AA", []).moves }) == best_orders(plan)
+}
+
+// What's found, with the stations by name, since deleting a chamber renumbers the rest.
+fn found_by_name(plan: Plan) -> (List<Text>, Bool) {
+  best = best_orders(plan)
+  offers = best.offers.map(offer => {
+    moves = offer.moves.map(move => "{plan.name_of(move.from)}>{plan.name_of(move.to)}")
+    "{offer.cycle} {offer.travel} {offer.order} {moves}"
+  })
+
+  (offers, best.has_blanks)
+}
+
+test "a parallel chamber that's out of service gives the offers that deleting it would" (
+  seed: u64,
+) {
+  set_time_limit(120s)
+  plan = random_tool(seed)
+  var remaining = copy plan
+  for index, chamber in reverse plan.chambers {
+    if chamber.is_down { rows.remove_chamber(edit remaining, index) }
+  }
+
+  expect found_by_name(plan) == found_by_name(remaining)
 }
