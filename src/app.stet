@@ -183,6 +183,14 @@ pub fn App.next_station(edit self) {
   @change_to(changed)
 }
 
+// Takes the selected chamber out of service, or puts it back.
+pub fn App.toggle_service(edit self) {
+  var changed = copy @review.plan
+  edit chamber = changed.chambers.get(@cursor_in(:chambers).row) else return
+  chamber.is_down = not chamber.is_down
+  @change_to(changed)
+}
+
 pub fn App.fill_travel(edit self) {
   var changed = copy @review.plan
   if @field() is some(:travel(from, to)) and changed.travel_time(from, to) is some(time) {

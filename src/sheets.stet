@@ -227,6 +227,7 @@ fn waited_cell(review: Review, chamber: Size) -> Cell {
     }
   }
 
+  if review.plan.chambers[chamber].is_down { return Cell { text: "down", style: entered } }
   :timed(times) = review.outcome else return Cell {}
   wait = report.longest_wait(review.plan, times, chamber)
     else return Cell { text: "unused", style: muted }

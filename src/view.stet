@@ -20,7 +20,8 @@ const help = """
   Arrows, h j k l  go to a cell (also Home, End, Page Up and Page Down)
   Tab, Shift-Tab   go to another sheet
   Enter, a digit   type a name or a time, such as 1500 or 1.5s
-  Space            choose the next station for From or To
+  Space            choose the next station for From or To, or take
+                   a chamber out of service (down) or put it back
   a, d             add or delete a move or a chamber
   K, J             shift a move up or down
   f                copy a travel time to every blank (?)
@@ -121,7 +122,9 @@ fn edit_rows(edit app: App) {
   if app.sheet == :travel and ui.is_pressed(:char('f'), help: "fill blanks") { app.fill_travel() }
   if ui.is_pressed(:char('K')) { app.shift_move(-1) }
   if ui.is_pressed(:char('J')) { app.shift_move(1) }
-  if ui.is_pressed(:char(' ')) { app.next_station() }
+  if ui.is_pressed(:char(' ')) {
+    if app.sheet == :chambers { app.toggle_service() } else { app.next_station() }
+  }
 }
 
 fn prompt(edit app: App, field: Field) {

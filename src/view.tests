@@ -3,7 +3,7 @@ import ./export
 import ./plan { Plan }
 import ./report
 import ./route
-import ./samples { plan_of, random_plan }
+import ./samples { plan_of, random_plan, with_down }
 import ./timetable { Timetable }
 
 const down = "\x1b[B"
@@ -263,6 +263,50 @@ test "a table can be built from nothing" {
 test "Space steps through the stations" {
   expect selected_after(" ") == "Out" and selected_after("  ") == "In"
   expect selected_after("l  ") == "Etch"
+}
+
+test "Space in any column of Chambers takes one out of service, even with no cycle time" {
+  screen = screen_after("\tj" + "l".repeat(each(0..6)) + " ")
+  expect screen.contains("No cycle time yet\n✗ Move 2: Rinse is out of service.")
+  expect screen.contains("Etch 1 60,000 10,000\nRinse 2 35,000 5,000 down\nDry 3 20,000 none\n")
+}
+
+test "Space does nothing with no chambers, or in Travel, Handling or a derived cell of Moves" {
+  (start, keys) = each(
+    (Plan {}, "\t"),
+    (plan.example(), "\t\t"),
+    (plan.example(), "\t\t\t"),
+    (plan.example(), "llllll"),
+  )
+  expect screen_after(keys + " ", start) == screen_after(keys, start)
+  expect screen_after(keys + " u", start).contains("nothing to undo")
+}
+
+test "Space changes just one chamber, and a second Space or an undo leaves no trace" (seed: u64) {
+  start = random_plan(seed)
+  var app = App.new(start)
+  app.switch_sheet(1)
+  for chamber in start.chambers {
+    before = press(edit app, "").text()
+    for way_back in [" ", "u"] {
+      _ = press(edit app, " ")
+      expect app.review.plan == with_down(start, chamber.name) and app.has_changes()
+      expect press(edit app, way_back).text() == before and app.review.plan == start
+    }
+
+    app.move_cursor(1, 0)
+  }
+}
+
+test "a chamber that's down can be edited or deleted, and a new one is in service" {
+  expect screen_after("\tjj ll7\r").contains("Dry 3 7 none down")
+  expect screen_after("\t \t9\ry").contains("From / To In Etch Rinse Dry Out\nIn · 9 2,000")
+  expect screen_after("\tjj a\r").contains("Dry 3 20,000 none down\nPM4 4 0 none\n")
+  expect not screen_after("\tj d").contains("down")
+}
+
+test "the help says how to take a chamber out of service" {
+  expect screen_after("?").contains("a chamber out of service (down) or put it back")
 }
 
 test "J and K reorder the moves, and stop at the ends" {
