@@ -5,8 +5,7 @@ import ./app { App }
 import ./export
 import ./plan { Chamber, Millis, Move, Plan, Step }
 import ./queues
-import ./rows
-import ./samples { plan_of, random_tool, tool_of }
+import ./samples { plan_of, random_tool, tool_of, with_down, with_etch2 }
 import ./view
 
 const down = "\x1b[B"
@@ -99,13 +98,6 @@ fn with_quick_rinse() -> Plan {
 test "a table with late wafers is offered just the safe orders" {
   expect list_for(with_quick_rinse())
     == ["48.64 74,000 13,000 2 In 3 1 2", "36.73 98,000 9,000 1 In 1 2 3", "Yours: ✗"]
-}
-
-fn with_etch2(travel: Millis?) -> Plan {
-  var start = plan.example()
-  start.chambers.push(Chamber { name: "Etch2", step: 1, process: 60_000, max_wait: 10_000 })
-  if travel is some(time) { rows.fill_travel(edit start, time) }
-  start
 }
 
 test "a new parallel chamber is used once it has its travel times" {
@@ -272,4 +264,89 @@ test "every line gets a ✓ with the figures that it showed, and only the moves 
     expect press(edit app, "o").text().contains("None of these beats yours.")
       == list_for(start)[0].starts_with("{output} {cycle} ")
   }
+}
+
+fn screen_after(edit app: App, keys: Str) -> Text {
+  press(edit app, keys, (80, 30)).text().lines().map(line => squeezed(line)).join("\n")
+}
+
+test "with an unused chamber down, the cycle and the export stay, and o does without it" {
+  start = with_etch2(each(1_500, none))
+  var app = App.new(start)
+  expect screen_after(edit app, "\tjjj").contains("Etch2 1 60,000 10,000 unused")
+
+  screen = screen_after(edit app, " ")
+  expect screen.contains("Etch2 1 60,000 10,000 down") and screen.contains("(changed)")
+  expect screen.contains("Cycle 69,000 ms") and screen.contains("✓")
+  expect export.sequence(app.review.plan) == export.sequence(start)
+  expect list_in(press(edit app, "o")) == list_for(plan.example())
+}
+
+test "with a chamber down that my moves use, they stay, and aren't timed or exported" {
+  var app = App.new(with_etch2(1_500))
+  screen = screen_after(edit app, "\t ")
+  expect screen.contains("No cycle time yet\n✗ Move 3: Etch is out of service.")
+  expect screen.contains("\n!3 Etch Rinse") and screen.contains("Etch 1 60,000 10,000 down")
+  expect app.review.plan.moves == plan.example().moves
+  expect export.sequence(app.review.plan) fails export.NotSafe {}
+  expect screen_after(edit app, "u").contains("✓")
+  expect screen_after(edit app, "r") == screen
+}
+
+test "o sends the wafers through the parallel chamber that remains" {
+  var app = App.new(with_etch2(1_500))
+  expect list_in(press(edit app, "\t o")) == [
+    "52.17 69,000 11,000 2 In 2 3 1",
+    "52.17 69,000 13,000 3 In 3 2 1",
+    "48.00 75,000 13,500 2 In 2 1 3",
+    "33.33 108,000 11,500 2 In 3 1 2",
+    "33.33 108,000 12,000 2 In 1 3 2",
+    "Yours: ✗",
+  ]
+
+  screen = screen_after(edit app, "\r")
+  expect app.review.plan.moves == moves_of("iD BC Co DB")
+  expect screen.contains("Cycle 69,000 ms") and screen.contains("✓")
+  expect screen.contains("Etch 1 60,000 10,000 down")
+}
+
+test "o offers no order that skips a step whose only chamber is down" {
+  (name, step) = each(("Etch", 1), ("Rinse", 2), ("Dry", 3))
+  expect refusal_for(with_down(plan.example(), name)) == "No chamber does step {step}."
+}
+
+fn six_named_chambers() -> Plan {
+  var start = six_chambers()
+  for index, name in ["A1", "A2", "B1", "B2", "B3", "C"] { start.chambers[index].name = name }
+  start
+}
+
+test "a chamber that's down has no turn, and stays down when it's renamed or another is deleted" {
+  var app = App.new(six_named_chambers())
+  expect list_in(press(edit app, "\tjjj o"))[0] == "116.12 62,000 16,000 4 In 3 1 2"
+  _ = press(edit app, "\r")
+  expect app.review.plan.moves == moves_of("iA Fo BE CF iB Fo AC EF")
+
+  screen = screen_after(edit app, "\t\rSpare\rkkkd")
+  expect screen.contains("Spare 2 30,000 2,000 down") and screen.count("down") == 1
+  expect list_in(press(edit app, "o"))[0] == "76.59 94,000 16,000 3 In 3 2 1"
+}
+
+test "the verdict names each chamber that's down in turn, and only then another fault" {
+  var app = App.new(Plan { ..six_named_chambers(), moves: moves_of("Fo BD") })
+  expect screen_after(edit app, "\tj jj ").contains("✗ Move 2: A2 is out of service.")
+  expect screen_after(edit app, "kk ").contains("✗ Move 2: B2 is out of service.")
+  expect screen_after(edit app, "\t\t\tj\rIn\r").contains("✗ Move 2: B2 is out of service.")
+  expect screen_after(edit app, "\tjj ").contains("✗ Move 2: In to B2 skips step 1.")
+}
+
+test "13 chambers get orders once one of them is down" {
+  start = even_tool(List.filled(13, (1, 120_000, none)))
+  expect refusal_for(start) == "Orders can be found for up to 8 steps and 12 chambers."
+
+  var app = App.new(start)
+  expect list_in(press(edit app, "\t o"))[0] == "340.15 127,000 48,000 12 In 1"
+  _ = press(edit app, "\r")
+  moves = app.review.plan.moves
+  expect moves.size == 24 and moves[..4] == moves_of("iB Co iC Do")
 }

@@ -6,6 +6,7 @@ import system { FakeDisk, FakeEnv, FakeLog, FakeStdin, FakeStdout }
 import unix { FakeTerminal }
 import extra/tui
 import server/scenarios { HostProcess, becomes_true, read_file, start_command, write_file }
+import ./samples { with_etch2 }
 
 fn screen(app: HostProcess) -> Text {
   var pane = tui.Pane.new(80, 24, 0)
@@ -51,6 +52,28 @@ test "a table that's saved is there the next time" with scenarios {
     second = start("moves.json")
     press(second, "", "Cycle 80,000 ms")
     expect exit_code(second, "q") == 0
+  })
+}
+
+test "a chamber is still down the next time, and comes back with all its times" with scenarios {
+  scenarios.run(main, autostart: false, () => {
+    tool = with_etch2(1_500)
+    write_file("t.json", document.encode(tool))
+    first = start("t.json")
+    press(first, "\t x", "Not exported")
+    press(first, "o\rs", "Saved t.json")
+    expect exit_code(first, "q") == 0 and read_file("t.cycle.csv") is none
+
+    second = start("t.json")
+    press(second, "", "Etch      1   60,000    10,000    down")
+    press(second, "\t ", "Etch      1   60,000    10,000  unused")
+    press(second, "s", "Saved t.json")
+    saved = document.decode(read_file("t.json") else panic("it was saved"))
+    expect plan.Plan { ..saved, moves: tool.moves } == tool
+
+    press(second, "o", "82.28    87,500     27,000       4  In 3 2 1")
+    press(second, "\r", "Cycle 87,500 ms")
+    expect exit_code(second, "qn") == 0
   })
 }
 

@@ -1,6 +1,7 @@
 // Short ways to write plans in tests.
 import random
 import ./plan { Chamber, Millis, Move, Plan, Station, Step }
+import ./rows
 
 fn station(letter: u8) -> Station {
   match letter {
@@ -30,6 +31,14 @@ pub fn plan_of(moves: Str, chambers: [(Step, Millis, Millis?)], travel: Millis =
   }
 
   plan
+}
+
+// The example with a second chamber for step 1, whose trips all take `travel`.
+pub fn with_etch2(travel: Millis?) -> Plan {
+  var start = plan.example()
+  start.chambers.push(Chamber { name: "Etch2", step: 1, process: 60_000, max_wait: 10_000 })
+  if travel is some(time) { rows.fill_travel(edit start, time) }
+  start
 }
 
 // Takes the chambers with these names out of service.
