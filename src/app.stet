@@ -2,7 +2,7 @@
 import ./fields { Field }
 import ./grid { Cursor }
 import ./listing { Finding }
-import ./plan { Plan }
+import ./plan { Chamber, Plan }
 import ./review { Review }
 import ./rows { Correction }
 import ./rules { stations_exist }
@@ -183,8 +183,26 @@ pub fn App.next_station(edit self) {
   @change_to(changed)
 }
 
+// The plans differ in whether this chamber is in service, and in nothing else.
+spec fn is_toggled(before: Plan, after: Plan, toggled: Int) -> Bool {
+  after == Plan { ..before, chambers: after.chambers }
+    and after.chambers.size == before.chambers.size
+    and every index, was in before.chambers {
+      after.chambers[index]
+        == if index == toggled { Chamber { ..was, is_down: not was.is_down } } else { was }
+    }
+}
+
+pub proof fn toggling_twice_restores(first: Plan, second: Plan, third: Plan, chamber: Int) {
+  claim if is_toggled(first, second, chamber) and is_toggled(second, third, chamber) {
+    third == first
+  }
+}
+
 // Takes the selected chamber out of service, or puts it back.
 pub fn App.toggle_service(edit self) {
+  claim is_toggled((old self).review.plan, @review.plan, (old self).cursor_in(:chambers).row)
+
   var changed = copy @review.plan
   edit chamber = changed.chambers.get(@cursor_in(:chambers).row) else return
   chamber.is_down = not chamber.is_down

@@ -31,6 +31,11 @@ pub fn sequence(plan: Plan) -> Text {
       and keeps_limits(plan, picks_in(result), cycle_in(result))
   }
 
+  // No wafer goes into or out of a chamber that's out of service.
+  claim if succeeds {
+    every move in plan.moves { rules.avoids_down_chambers(plan, move) }
+  }
+
   claim if succeeds {
     is_sequence(result, plan, timetable.of(plan), route.follow(plan).holdings)
   }

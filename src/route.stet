@@ -174,6 +174,7 @@ pub fn follow(plan: Plan) -> Route {
     invariant shows(plan, start, row, held)
     invariant every made, earlier in holdings { shows(plan, start, made, earlier) }
     invariant every made in 0..row { is_next_step(plan, plan.moves[made]) }
+    invariant every made in 0..row { avoids_down_chambers(plan, plan.moves[made]) }
     invariant newest == wafers_seen(start, plan.moves[..row]) and are_numbered(held, newest)
     invariant every earlier in holdings { are_distinct(earlier) }
     invariant every made in 1..holdings.size { is_carried(plan, holdings, made) }

@@ -7,6 +7,7 @@ import ./order_rules {
 import ./plan { Move, Plan, Station }
 import ./recipe { Order, Recipe }
 import ./route
+import ./rules { avoids_down_chambers, is_next_step }
 import ./timetable
 
 part proofs/search
@@ -27,6 +28,15 @@ pub fn best_orders(plan: Plan) -> Shortlist {
   // Every offer is a regular order that gets a ✓, with just its cycle time and travel time.
   claim if succeeds {
     every offer in result.offers { offer.is_true(plan, recipe.of(plan)) }
+  }
+
+  // No offer uses a chamber that's out of service, or gets round one by skipping its step.
+  claim if succeeds {
+    every offer in result.offers {
+      every move in offer.moves {
+        avoids_down_chambers(plan, move) and is_next_step(plan, move)
+      }
+    }
   }
 
   // They're different orders, the best comes first, and none of the best five is missed.

@@ -220,6 +220,8 @@ fn chamber_cell(review: Review, row: Size, column: Size) -> Cell {
 }
 
 fn waited_cell(review: Review, chamber: Size) -> Cell {
+  claim (result.text == "down") == review.plan.chambers[chamber].is_down
+
   // A chamber is marked just when one of its wafers overstays.
   claim if review.outcome is :timed(times) {
     result.text.starts_with("!") == any row, move in review.plan.moves {
