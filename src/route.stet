@@ -174,13 +174,15 @@ pub fn follow(plan: Plan) -> Route {
     invariant shows(plan, start, row, held)
     invariant every made, earlier in holdings { shows(plan, start, made, earlier) }
     invariant every made in 0..row { is_next_step(plan, plan.moves[made]) }
-    invariant every made in 0..row { avoids_down_chambers(plan, plan.moves[made]) }
     invariant newest == wafers_seen(start, plan.moves[..row]) and are_numbered(held, newest)
     invariant every earlier in holdings { are_distinct(earlier) }
     invariant every made in 1..holdings.size { is_carried(plan, holdings, made) }
     invariant every made in 1..holdings.size {
       skips_no_step(plan, holdings[made - 1], holdings[made])
     }
+
+    // A move that used a chamber that's down would have been refused.
+    invariant every made in 0..row { avoids_down_chambers(plan, plan.moves[made]) }
 
     proof one_more(plan.moves, row)
     if refusal(plan, held, row) is some(fault) { return Route { holdings, fault } }
