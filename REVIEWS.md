@@ -59,3 +59,50 @@ All of this was done to the built program, on a terminal.
   export aimed at the table, odd file names, and running without a terminal.
 - Odd times, a paste, deleting every chamber and undoing that, Ctrl-C while typing, in the help and after
   `o`, and SIGHUP, SIGINT, SIGQUIT and SIGTERM.
+
+## 2027-01-08, at 9c0e00d
+
+A second review of the same code, which looked where the first didn't. It found one more bug, which is rare.
+The two above are still open.
+
+### Bugs
+
+1. **A signal loses unsaved changes if the terminal has stopped taking output,** as a frozen one has.
+   - Input: open the example on an 80 by 24 pseudo-terminal, and press `s`, Tab and Space. Suspend the
+     terminal's output with `tcflow(fd, TCOOFF)`, and send SIGTERM. Or else stop reading from the terminal,
+     press Tab 60 times, and send SIGTERM, SIGHUP, SIGINT or SIGQUIT.
+   - Right: NAME.unsaved-1.json is written. NOTES.md says that after a signal the changes go there, or are
+     printed, and its rule 7 says that the table is never lost. The working folder could be written.
+   - Seen: it ends after 6 s with "stopped: the grace period after a signal ran out". The changes are in no
+     file, and aren't printed. They're kept if output resumes after 2 s, or if the stalled terminal is
+     closed instead. Ctrl-S doesn't bring this on.
+
+### For the owner to decide
+
+- **`.5s` typed straight onto a cell is stored as 5,000 ms.** Only Enter or a digit begins typing, so the
+  point is dropped and the prompt shows `5s`. After Enter, the same text is refused. In the example, with
+  Rinse's process at `8s`, a max wait of `0.5s` gets a ✗, but `.5s` gets a ✓ and exports a wait of 5,000 ms.
+- **`none` and Enter, typed straight onto a Max wait, replace all the moves.** The `o` opens the best orders,
+  and Enter takes the first. The limit stays as it was. `u` brings the moves back.
+- **`q` doesn't ask when the screen has the only copy.** Save, have something else delete or replace the
+  file, and press `q`. It quits at once, since nothing was edited.
+- **The copy of unsaved changes isn't as private as the table.** A table with mode 600 left one with 644.
+
+### Tried, with nothing else wrong
+
+All of this was done to the built program, on a terminal.
+
+- 200 sessions of 96 random editing steps, typed ahead, against a separate model of the keys, undo and redo.
+  The saved file was compared every 12 steps. Names had accents, Japanese, commas and quotes.
+- 300 random irregular cycles, 154 of them late, replayed from the screen: the waits, the `!` beside them,
+  the verdict, Waited, the timelines and the times in the line below each move.
+- Late irregular tables: an edit took under 0.4 s at about 2,000 moves, and 1.3 s at 6,565. 3,000 edits of
+  a table of some 260 moves took 68 MB.
+- Resizing on each sheet, and in the prompt, the help, the orders and two of the questions, from 0 by 0 to
+  1,000 by 200. Cursor keys, Tab and pastes in the prompt.
+- Under a real shell: closing the window, and Ctrl-Z followed by `fg`, `bg`, `kill`, `exit` or closing it.
+- Writes that fail partway, a missing or renamed folder, a folder, pipe or link at the unsaved copy's name,
+  exports to devices, and hidden or non-UTF-8 file names. JSON with a BOM, CRLF, fractions, huge numbers
+  and escape codes.
+
+Files that the user may not write weren't tried, since this review ran as root.
