@@ -503,3 +503,40 @@ test "the verdict, each figure and each mark on the screen agree with the timeta
 
   for index in 0..plan.chambers.size { expect lines.has(chamber_words(plan, times, index)) }
 }
+
+const not_a_time = "Type whole milliseconds, as in 1500, or seconds, as in 1.5s."
+
+fn foot(frame: tui.Frame) -> Text { lines_of(frame)[frame.rows - 1] }
+
+// These keys set Rinse's process to 8s, and go to its Max wait.
+const quick_rinse = "\tjll8s\rl"
+
+test "a point that's typed straight onto a cell is part of the text" {
+  var app = App.new(plan.example())
+  expect foot(press(edit app, quick_rinse + ".5s")) == "Rinse max wait (or none): .5s"
+  refused = press(edit app, "\r")
+  expect refused.text().contains(not_a_time) and foot(refused) == "Rinse max wait (or none): .5s"
+
+  screen = press(edit app, "\x1b0.5s\r").text()
+  expect app.review.plan.chambers[1].max_wait == 500
+  expect screen.contains("✗ Move 2: the wafer in Rinse waits 4,500 ms too long")
+  expect export.sequence(app.review.plan) fails export.NotSafe {}
+}
+
+test "a sign or a point that's typed first is refused, on each kind of cell" {
+  (cell, typed, refusal) = each(
+    ("\tlll", "-7s", not_a_time),
+    ("\tll", ",7s", not_a_time),
+    ("\t\t", "~2000", not_a_time),
+    ("\t\t\t", ".8s", not_a_time),
+    ("\tl", "-2", "A step is a whole number from 1 to 999,999,999."),
+  )
+  expect screen_after(cell + typed + "\r").contains(refusal)
+  expect screen_after(cell + typed + "\r\x1b") == screen_after(cell)
+  expect screen_after(cell + "?").contains("Help (Esc closes it)")
+}
+
+test "a fraction of a second can be typed with its 0, after it was refused without" {
+  screen = screen_after("\t\t\t.8s\r\x1b0.8s\r")
+  expect screen.contains("Pick Place\n800 1,000") and screen.contains("Cycle 68,600 ms")
+}
