@@ -1,4 +1,5 @@
 // A Session runs the view with no terminal.
+import unicode
 import ./export
 import ./plan { Plan }
 import ./report
@@ -539,4 +540,38 @@ test "a sign or a point that's typed first is refused, on each kind of cell" {
 test "a fraction of a second can be typed with its 0, after it was refused without" {
   screen = screen_after("\t\t\t.8s\r\x1b0.8s\r")
   expect screen.contains("Pick Place\n800 1,000") and screen.contains("Cycle 68,600 ms")
+}
+
+// The keys that go to one of the example's cells, for each kind that holds a time or a step.
+const number_cells: List<Text> = ["\tl", "\tjll", "\tjjlll", "\t\tjll", "\t\t\t", "\t\t\tl"]
+
+// Half of all numbers give ASCII, and the rest any other character that can be printed.
+fn printable(number: u16) -> Char? {
+  key = try Char.of(if number % 2 == 0 { u32(' ' + number / 2 % 95) } else { u32(number / 2) })
+  if key.is_unsafe_to_print() { none } else { key }
+}
+
+fn check_as_after_enter(cell: Str, typed: Str) {
+  var straight = App.new(plan.example()), entered = App.new(plan.example())
+  expect press(edit straight, cell + typed).text() == press(edit entered, "{cell}\r{typed}").text()
+  expect straight.typed == typed
+  expect press(edit straight, "\r").text() == press(edit entered, "\r").text()
+  expect straight.review.plan == entered.review.plan
+}
+
+test "nothing that's typed for a time or a step is dropped, with or without Enter first" (
+  cell: u8,
+  first: u16,
+  rest: List<u16>,
+) {
+  key = printable(first) else return
+  if unicode.is_letter(key) or key is ' ' | '?' { return }
+  typed = "{key}" + rest.first_items(8).filter_map(number => "{try printable(number)}").join("")
+  check_as_after_enter(number_cells[cell % number_cells.size], typed)
+}
+
+test "every ASCII sign, and those of other keyboards, begins a time or a step" {
+  signs = `!"#$%&'()*+,-./:;<=>@[\]^_{|}~0−–±·．，。５٫½€😀` + "`\u{a0}"
+  cell = each(number_cells)
+  for sign in signs.chars { check_as_after_enter(cell, "{sign}5") }
 }
