@@ -28,6 +28,7 @@
 13. No order that I'm offered, and no sequence that's exported, moves a wafer into or out of a chamber
     that's out of service.
 14. Taking a chamber out of service and putting it back leaves my table just as it was.
+15. No digit, point or sign that I type for a time or a step is ever dropped.
 
 ## Other rules
 

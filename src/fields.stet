@@ -39,6 +39,13 @@ pub fn Field.label(self, plan: Plan) -> Text {
   }
 }
 
+// Whether this key begins typing here, as a digit does on any cell. A point or a sign has to, even
+// if the text will be refused, or the digits after it would be read as another number.
+pub fn Field.is_begun_by(self, key: Char) -> Bool {
+  if self is :pickup(_) | :destination(_) | :name(_) { return false }
+  not (unicode.is_letter(key) or key is ' ' | '?' or key.is_unsafe_to_print())
+}
+
 pub fn Field.enter(self, edit plan: Plan, typed: Str) {
   require if self is :travel(from, to) { plan.has(from) and plan.has(to) } else { true }
   claim if stations_exist(old plan) { stations_exist(plan) }

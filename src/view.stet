@@ -20,6 +20,7 @@ const help = """
   Arrows, h j k l  go to a cell (also Home, End, Page Up and Page Down)
   Tab, Shift-Tab   go to another sheet
   Enter, a digit   type a name or a time, such as 1500 or 1.5s
+  . , - and so on  begin a time or a step too, as part of its text
   Space            choose the next station for From or To, or take
                    a chamber out of service (down) or put it back
   a, d             add or delete a move or a chamber
@@ -94,11 +95,7 @@ fn notice_line(app: App, max_rows: Size) {
 
 fn browse(edit app: App) {
   navigate(edit app)
-  if ui.is_pressed(:enter, help: "edit") { app.start_typing("") }
-  for digit in "0123456789".chars {
-    if ui.is_pressed(:char(digit)) { app.start_typing("{digit}") }
-  }
-
+  begin_typing(edit app)
   edit_rows(edit app)
   if ui.is_pressed(:char('o')) { app.request = :find_orders }
   if ui.is_pressed(:char('u')) { app.undo() }
@@ -112,6 +109,20 @@ fn browse(edit app: App) {
 
   if app.has_changes() and ui.is_pressed(:char('c'), mods: :ctrl) { app.mode = :confirming_quit }
   ui.row(padding: (1, 0), () => ui.key_help())
+}
+
+fn begin_typing(edit app: App) {
+  if ui.is_pressed(:enter, help: "edit") { app.start_typing("") }
+  for digit in "0123456789".chars {
+    if ui.is_pressed(:char(digit)) { app.start_typing("{digit}") }
+  }
+
+  ui.on_event(event => {
+    :key(:char(key), :plain) = event else return false
+    begins = app.field() is some(field) and field.is_begun_by(key)
+    if begins { app.start_typing("{key}") }
+    begins
+  })
 }
 
 // The keys are only listed on the sheets where they do something.
