@@ -3,10 +3,11 @@ import file_details
 import sim
 import sockets { FakeSignals }
 import system { FakeDisk, FakeEnv, FakeLog, FakeStdin, FakeStdout }
+import tasks
 import unix { FakeTerminal }
 import extra/tui
 import server/scenarios { HostProcess, becomes_true, read_file, start_command, write_file }
-import ./samples { with_etch2 }
+import ./samples { with_down, with_etch2 }
 
 fn screen(app: HostProcess) -> Text {
   var pane = tui.Pane.new(80, 24, 0)
@@ -149,6 +150,27 @@ test "another program's changes stay until o is pressed, however the save was as
     press(app, "s", "Something else has changed the file")
     press(app, "o", "Saved t.json")
     expect etch_time("t.json") == 7 and exit_code(app, "q") == 0
+  })
+}
+
+test "looking for orders straight after a save doesn't overwrite another version" with scenarios {
+  scenarios.run(main, autostart: false, () => {
+    app = start("")
+    press(app, "s", "Saved moves.json.")
+    press(app, "\t ", "Etch is out of service")
+    var theirs = plan.example()
+    theirs.chambers[0].process = 61_000
+    write_file("moves.json", document.encode(theirs))
+    press(app, each("s", "qy"), "Something else has changed the file")
+
+    app.type_text("o\r")
+    _ = tasks.sleep(1s)
+    expect read_file("moves.json") == document.encode(theirs)
+    expect screen(app).contains("w overwrite it")
+
+    press(app, "w", "Saved moves.json.")
+    expect read_file("moves.json") == document.encode(with_down(plan.example(), "Etch"))
+    expect exit_code(app, "q") == 0
   })
 }
 
