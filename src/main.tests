@@ -130,13 +130,13 @@ test "of two copies that save at once, one is told, and may then overwrite" with
     loser = 1 - winner
     press(apps[loser], "", "Something else has changed the file")
     expect etch_time("t.json") == 100 + winner
-    press(apps[loser], "o", "Saved t.json")
+    press(apps[loser], "w", "Saved t.json")
     expect etch_time("t.json") == 100 + loser
     expect apps.all(app => exit_code(app, "q") == 0)
   })
 }
 
-test "another program's changes stay until o is pressed, however the save was asked for"
+test "another program's changes stay until w is pressed, however the save was asked for"
     with scenarios {
   scenarios.run(main, autostart: false, () => {
     app = start("t.json")
@@ -148,7 +148,7 @@ test "another program's changes stay until o is pressed, however the save was as
     expect read_file("t.json") == "someone else's" and screen(app).contains("(changed)")
 
     press(app, "s", "Something else has changed the file")
-    press(app, "o", "Saved t.json")
+    press(app, "w", "Saved t.json")
     expect etch_time("t.json") == 7 and exit_code(app, "q") == 0
   })
 }

@@ -29,6 +29,7 @@ const help = """
   o                find the best orders of moves
   u, r             undo, redo
   s, x, q          save, export the sequence, quit
+  w                overwrite a file that's been changed, when asked
 
   After each move, a chamber's column shows what it holds:
   W2 █  a wafer in process     W2! !  one that's waited too long
@@ -213,10 +214,11 @@ fn quit_dialog(edit app: App) {
   })
 }
 
+// This comes unexpectedly, and so gets keys that were typed ahead. Its key means nothing elsewhere.
 fn overwrite_dialog(edit app: App) {
   ui.label("")
   ui.dialog("overwrite", "Something else has changed the file", () => {
-    if ui.is_pressed(:char('o'), help: "overwrite it") {
+    if ui.is_pressed(:char('w'), help: "overwrite it") {
       app.mode = :browsing
       app.request = :overwrite
     }
