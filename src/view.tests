@@ -626,3 +626,23 @@ test "one key agrees to overwrite, the question names it, and it does nothing an
   _ = press(edit asked, answer)
   expect asked.request == :overwrite
 }
+
+test "none can be typed straight onto a Max wait, and the moves stay" {
+  var app = App.new(plan.example())
+  _ = press(edit app, quick_rinse + "0.5s\r")
+  limited = app.review.plan
+  frame = press(edit app, each("none\r", "None\r"))
+  expect app.request is none and app.review.plan.moves == plan.example().moves
+  expect ui.highlighted_text(frame).trim() == "none" and app.sheet == :chambers
+  expect frame.text().contains("Cycle 69,000 ms") and frame.text().contains("✓")
+  expect press(edit app, "u").text().contains("✗") and app.review.plan == limited
+}
+
+test "o on a Max wait still asks for the orders, and n and y do nothing on other times" {
+  var app = App.new(plan.example())
+  _ = press(edit app, "\tjlllo")
+  expect app.request == :find_orders and app.mode == :browsing
+
+  cell = each("\tl", "\tll", "\t\t", "\t\t\t")
+  expect screen_after(cell + each("n", "N", "y")) == screen_after(cell)
+}
