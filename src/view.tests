@@ -646,3 +646,26 @@ test "o on a Max wait still asks for the orders, and n and y do nothing on other
   cell = each("\tl", "\tll", "\t\t", "\t\t\t")
   expect screen_after(cell + each("n", "N", "y")) == screen_after(cell)
 }
+
+test "a time or a step can be typed straight in as it's shown, and runs no command" (seed: u64) {
+  start = random_plan(seed)
+  var app = App.new(start)
+  (shown, column) = each((1, 1), (1, 2), (1, 3), (3, 0), (3, 1))
+  app.switch_sheet(shown)
+  app.move_cursor(0, column)
+  for row in 0..app.sheet.grid(start).rows {
+    value = app.sheet.cell(App.new(start).review, row, column).text
+    frame = press(edit app, value + "\r")
+    expect app.request is none and app.mode == :browsing and app.review.plan.moves == start.moves
+    expect ui.highlighted_text(frame).trim() == value
+  }
+}
+
+test "a letter begins typing just if it's the n of none, on a Max wait" {
+  cell = each(number_cells + ["", "\t"])
+  for key in "bceginptvwyzBCEINOSWYZéñΝ日".chars {
+    var app = App.new(plan.example())
+    _ = press(edit app, "{cell}{key}")
+    expect (app.mode is :typing(_)) == (key is 'n' | 'N' and app.field() is some(:max_wait(_)))
+  }
+}
