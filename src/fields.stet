@@ -43,6 +43,7 @@ pub fn Field.label(self, plan: Plan) -> Text {
 // if the text will be refused, or the digits after it would be read as another number.
 pub fn Field.is_begun_by(self, key: Char) -> Bool {
   if self is :pickup(_) | :destination(_) | :name(_) { return false }
+  if key is 'n' | 'N' { return self is :max_wait(_) }  // for none
   not (unicode.is_letter(key) or key is ' ' | '?' or key.is_unsafe_to_print())
 }
 

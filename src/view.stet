@@ -21,6 +21,7 @@ const help = """
   Tab, Shift-Tab   go to another sheet
   Enter, a digit   type a name or a time, such as 1500 or 1.5s
   . , - and so on  begin a time or a step too, as part of its text
+  n                on a Max wait, begin typing none
   Space            choose the next station for From or To, or take
                    a chamber out of service (down) or put it back
   a, d             add or delete a move or a chamber
