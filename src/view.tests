@@ -1,5 +1,6 @@
 // A Session runs the view with no terminal.
 import unicode
+import ./document
 import ./export
 import ./plan { Plan }
 import ./report
@@ -668,4 +669,34 @@ test "a letter begins typing just if it's the n of none, on a Max wait" {
     _ = press(edit app, "{cell}{key}")
     expect (app.mode is :typing(_)) == (key is 'n' | 'N' and app.field() is some(:max_wait(_)))
   }
+}
+
+fn with_names(etch: Str, rinse: Str = "Rinse") -> Plan {
+  var named = plan.example()
+  (named.chambers[0].name, named.chambers[1].name) = (etch, rinse)
+  named
+}
+
+const etch_to_rinse = "\t\tjl"
+
+test "a travel time shows as it's typed, after the start of two long names" {
+  rinse = each("PM2 megasonic rinse, north side", "PM2 megasonic rinse, north")
+  var app = App.new(with_names("PM1 dielectric etch, north side", rinse))
+  expect foot(press(edit app, etch_to_rinse + "12500"))
+    == "Travel from PM1 dielectric… to PM2 megasonic …: 12500"
+  expect press(edit app, "\ry").text().contains("Cycle 80,000 ms")
+  expect foot(frame_after(etch_to_rinse + "12500")) == "Travel from Etch to Rinse: 12500"
+}
+
+test "a chamber's numbers show as they're typed, and its long name is kept whole" {
+  name = each(
+    "PM1 dielectric etch, north side, behind the second load lock, left of the aligner",
+    "PM1" + "誘電体エッチング装置".repeat(4),
+  )
+  (cell, asked) = each(("l", "step"), ("ll", "process time"), ("lll", "max wait"))
+  var app = App.new(plan.example())
+  line = foot(press(edit app, "\t\r{name}\r{cell}999,999,999", (80, each(24, 10))))
+  expect line.starts_with("PM1") and line.contains("… {asked}") and line.ends_with(": 999,999,999")
+  _ = press(edit app, "\r")
+  expect document.decode(document.encode(app.review.plan)).chambers[0].name == name
 }
