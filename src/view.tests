@@ -1,4 +1,5 @@
 // A Session runs the view with no terminal.
+import random
 import unicode
 import ./document
 import ./export
@@ -699,4 +700,46 @@ test "a chamber's numbers show as they're typed, and its long name is kept whole
   expect line.starts_with("PM1") and line.contains("… {asked}") and line.ends_with(": 999,999,999")
   _ = press(edit app, "\r")
   expect document.decode(document.encode(app.review.plan)).chambers[0].name == name
+}
+
+type NameLength = Int where 0 <= it <= 70
+
+// The letters are narrow, wide, or made of several characters.
+fn random_name(start: Str, length: NameLength, seed: u64) -> Text {
+  var rng = random.new(seed)
+  letters = ["x", "é", "e\u{301}", "装", "👍🏽", "❤\u{fe0f}"]
+  kinds = 1 + rng.below(letters.size)
+  start + List.filled_by(length, _ => letters[rng.below(kinds)]).join("")
+}
+
+test "from 80 columns up, every prompt shows 30 typed characters, and what it asks for" (
+  lengths: (NameLength, NameLength),
+  seed: u64,
+  columns: Columns,
+  rows: Rows,
+) {
+  (one, two) = (random_name("PM1", lengths.0, seed), random_name("PM2", lengths.1, seed / 2))
+  (cell, whole, kept) = each(
+    ("", "Move 1 from", "Move 1 from"),
+    ("\t", "Name", "Name"),
+    ("\tl", "{one} step", "PM1 step"),
+    ("\tll", "{one} process time", "PM1 process time"),
+    ("\tjlll", "{two} max wait (or none)", "PM2 max wait (or none)"),
+    ("\t\t", "Travel from In to {one}", "Travel from In to PM1"),
+    (etch_to_rinse, "Travel from {one} to {two}", "Travel from PM1 to PM2"),
+    ("\t\t\t", "Time to pick a wafer", "Time to pick a wafer"),
+  )
+  var app = App.new(with_names(one, two))
+  typed = "123456789012345678901234567890"
+  (label, shown) = foot(press(edit app, cell + typed, (columns, rows))).cut_text(": ")
+  expect shown == typed
+  expect label.words().map(word => if word.starts_with("PM") { word[..3] } else { word }).join(" ")
+    == kept
+
+  // Besides the label and the text, there's a colon, a space, and a margin on each side.
+  if unicode.display_width(whole) + 30 + 4 <= columns {
+    expect label == whole
+  } else {
+    expect label.contains("…") and unicode.display_width(label) + 30 + 4 >= columns - 2
+  }
 }
