@@ -29,6 +29,7 @@
     that's out of service.
 14. Taking a chamber out of service and putting it back leaves my table just as it was.
 15. No digit, point or sign that I type for a time or a step is ever dropped.
+16. I can always see the time that I'm typing.
 
 ## Other rules
 
@@ -70,6 +71,8 @@
 - Taking an order is one step of undo, which goes back to Moves, or none if those are the moves already.
 - Keys that are pressed during a search take effect when it ends.
 - A message at the foot of the screen is cut short if it would hide the selected row.
+- In the prompt for a travel time, two names that are both too long share the room equally. Below 80
+  columns, a prompt's names are cut as they are at 80.
 - A table with problems can be saved. A file that isn't a table, or has an unknown field, is refused
   and left alone.
 - Saving asks first if something else has changed the file, and quitting asks if there are changes.

@@ -25,18 +25,30 @@ pub table Refusal | message: Str {
   formula_name    | "A name can't begin with =, +, - or @, which spreadsheets take for a formula."
 }
 
-pub fn Field.label(self, plan: Plan) -> Text {
+// Names are cut short if the label would be wider than `width` columns.
+pub fn Field.label(self, plan: Plan, width: Int) -> Text {
   match self {
     :pickup(row) => "Move {row + 1} from"
     :destination(row) => "Move {row + 1} to"
     :name(_) => "Name"
-    :step(chamber) => "{plan.chambers[chamber].name} step"
-    :process(chamber) => "{plan.chambers[chamber].name} process time"
-    :max_wait(chamber) => "{plan.chambers[chamber].name} max wait (or none)"
-    :travel(from, to) => "Travel from {plan.name_of(from)} to {plan.name_of(to)}"
+    :step(chamber) => chamber_label(plan.chambers[chamber].name, " step", width)
+    :process(chamber) => chamber_label(plan.chambers[chamber].name, " process time", width)
+    :max_wait(chamber) => chamber_label(plan.chambers[chamber].name, " max wait (or none)", width)
+    :travel(from, to) => trip_label(plan.name_of(from), plan.name_of(to), width)
     :pick => "Time to pick a wafer"
     :place => "Time to place a wafer"
   }
+}
+
+fn chamber_label(name: Str, value: Str, width: Int) -> Text {
+  unicode.truncate(name, width - value.size) + value
+}
+
+// Each name gets half of the room, and whatever the other doesn't need.
+fn trip_label(from: Str, to: Str, width: Int) -> Text {
+  room = width - "Travel from  to ".size
+  first = unicode.truncate(from, max(room / 2, room - unicode.display_width(to)))
+  "Travel from {first} to {unicode.truncate(to, room - unicode.display_width(first))}"
 }
 
 // Whether this key begins typing here, as a digit does on any cell. A point or a sign has to, even

@@ -16,6 +16,10 @@ const explanation_rows = 2
 // A sheet needs its rule, its headings and the selected row.
 const least_sheet_rows = 3
 
+// From this width up, every prompt has room for so many columns of typing.
+const least_columns = 80
+const typing_columns = 30
+
 const help = """
   Arrows, h j k l  go to a cell (also Home, End, Page Up and Page Down)
   Tab, Shift-Tab   go to another sheet
@@ -143,12 +147,14 @@ fn edit_rows(edit app: App) {
 fn prompt(edit app: App, field: Field) {
   cursor = app.cursor()
   current = app.sheet.cell(app.review, cursor.row, cursor.column).text
-  ui.row(gap: 1, padding: (1, 0), () => {
-    ui.label("{field.label(app.review.plan)}:", style: Style { bold: true })
+  ui.with_size(height: :fixed(1), (columns, _) => ui.row(() => {
+    // The other four columns are for a margin, the colon, a space and the cursor.
+    label = field.label(app.review.plan, max(columns, least_columns) - typing_columns - 4)
+    ui.label(" {label}: ", style: Style { bold: true })
     if ui.text_input("value", edit app.typed, placeholder: "{current}  (Esc keeps it)") {
       app.finish_typing(field)
     }
-  })
+  }))
 
   if ui.is_pressed(:escape) { app.mode = :browsing }
 }

@@ -377,7 +377,7 @@ fn check_in_view(app: App, frame: tui.Frame) {
   expect lines[1].starts_with(app.review.summary().first_bytes(40))
   expect lines[2].starts_with(if app.review.problem() is none { "✓" } else { "✗" })
   if app.mode is :typing(field) {
-    expect lines[frame.rows - 1].starts_with(field.label(app.review.plan).cut(' ').0)
+    expect lines[frame.rows - 1].starts_with(field.label(app.review.plan, frame.columns).cut(' ').0)
   }
 
   (grid, cursor) = (app.sheet.grid(app.review.plan), app.cursor())
@@ -742,4 +742,14 @@ test "from 80 columns up, every prompt shows 30 typed characters, and what it as
   } else {
     expect label.contains("…") and unicode.display_width(label) + 30 + 4 >= columns - 2
   }
+}
+
+test "a time comes back into view when text that was too long is deleted, or the terminal grows" {
+  var app = App.new(with_names("PM1".repeat(30))), session = ui.Session.new((each(20, 80), 24))
+  session.send_keys("\tll12500" + "0".repeat(60) + "\x7f".repeat(60))
+  _ = session.render((edit provider) => with ui.View = edit provider { show(edit app, "t.json") })
+  session.resize((80, 24))
+  frame =
+    session.render((edit provider) => with ui.View = edit provider { show(edit app, "t.json") })
+  expect foot(frame).ends_with("… process time: 12500")
 }
