@@ -1,9 +1,10 @@
 #!/usr/bin/env python3
 """Sends signals to the built program while its terminal takes no output, and checks its files."""
-import concurrent.futures, contextlib, fcntl, json, os, pathlib, pty, resource, select, signal
-import struct, subprocess, tempfile, termios, time
+import concurrent.futures, contextlib, fcntl, itertools, json, os, pathlib, pty, resource, select
+import signal, struct, subprocess, tempfile, termios, time
 
 SIGNALS = [signal.SIGTERM, signal.SIGHUP, signal.SIGINT, signal.SIGQUIT]
+END_OF_FRAME = b"\x1b[?2026l"
 
 
 class Run:
@@ -21,14 +22,23 @@ class Run:
         self.child.wait()
 
     def press(self, keys, text):
+        """Waits for the whole of a frame that has the text."""
         os.write(self.ours, keys.encode())
         drawn = b""
-        while text.encode() not in drawn:
+        while END_OF_FRAME not in drawn.partition(text.encode())[2]:
             assert select.select([self.ours], [], [], 60)[0], f"it never showed {text}"
             drawn += os.read(self.ours, 1 << 16)
 
+    def leave_working(self):
+        pass
+
     def suspend_output(self):
         termios.tcflow(self.theirs, termios.TCOOFF)
+
+    def press_unseen(self, key):
+        """Nothing shows that the key has had its effect, so this allows it some time."""
+        os.write(self.ours, key.encode())
+        time.sleep(3)
 
     def fill_output(self):
         """Presses Tab, and reads nothing that it draws, until the program stops taking keys."""
@@ -45,16 +55,21 @@ class Run:
         return {file.name: json.loads(file.read_text()) for file in self.folder.glob("*.json")}
 
 
-def check(freeze, sent, changes):
+def check(freeze, sent, changes, last_key=""):
+    """There's one copy of the table if it has changed, none if it hasn't, and the saved one is as it was."""
     with contextlib.closing(Run()) as run:
         run.press("", "Cycle 69,000 ms")
         run.press("s", "Saved moves.json")
         expected = run.tables()
+        run.press("\t", "[Chambers]")
         if changes:
-            run.press("\t ", "Etch is out of service")
+            run.press(" ", "Etch is out of service")
+        if changes != (last_key == " "):
             expected["moves.unsaved-1.json"] = run.tables()["moves.json"]
             expected["moves.unsaved-1.json"]["chambers"][0]["out_of_service"] = True
         freeze(run)
+        if last_key:
+            run.press_unseen(last_key)
         run.child.send_signal(sent)
         assert run.child.wait(15) == -sent
         assert run.tables() == expected, f"it left {sorted(run.tables())}"
@@ -65,8 +80,13 @@ for each in SIGNALS:
     signal.signal(each, signal.SIG_DFL)
 resource.setrlimit(resource.RLIMIT_CORE, (0, 0))
 
-cases = [(Run.suspend_output, signal.SIGTERM, changes) for changes in [True, False]]
-cases += [(Run.fill_output, sent, True) for sent in SIGNALS[1:]]
+cases = list(itertools.product([Run.leave_working, Run.suspend_output, Run.fill_output], SIGNALS, [True, False]))
+
+# Each of these keys leaves the program stuck in a different write: a frame, a search, the redrawing
+# for Ctrl-L, suspending for Ctrl-Z, and leaving for Ctrl-C. Space changes the table unseen.
+for key, sent in zip(["\t", "q", "o", "\x0c", "\x1a", "\x03\x03", " "], itertools.cycle(SIGNALS)):
+    cases.append((Run.suspend_output, sent, True, key))
+cases.append((Run.suspend_output, signal.SIGTERM, False, " "))
 
 # Each case spends seconds waiting for the program to give up on its terminal.
 with concurrent.futures.ThreadPoolExecutor(len(cases)) as pool:
