@@ -77,7 +77,8 @@
   and left alone.
 - Saving asks first if something else has changed the file, and quitting asks if there are changes.
 - After a signal or an unanswered Ctrl-C, changes go to NAME.unsaved-N.json in the working folder. If
-  that fails, they're printed.
+  that fails, they're printed. An edit that's finished just as the signal comes may go to a second copy.
+- SIGINT and SIGQUIT end the program even if it was started with them ignored.
 - Without `--export`, the sequence goes to NAME.cycle.csv in the working folder. An export replaces
   an earlier one or an empty file, and no other. It never takes the name of the table's own file, even
   before that has been saved.

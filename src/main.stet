@@ -5,6 +5,8 @@ import cli
 import cores
 import io
 import screen_io { ScreenIo }
+import sockets
+import tasks
 import terminal
 import extra/term_ui as ui
 import ./app { App, Request }
@@ -13,6 +15,7 @@ import ./export { NotSafe }
 import ./listing
 import ./plan
 import ./storage { ChangedElsewhere, TableFile, WouldReplaceOther, WouldReplaceTable }
+import ./unsaved { Changes, Unsaved }
 import ./view
 
 // Works out the cycle of a wafer robot's repeating moves.
@@ -102,28 +105,41 @@ fn serve(edit state: State, request: Request, path: Path, target: Path) {
   }
 }
 
-// Takes over the terminal, runs the view until it ends, and then puts the terminal back.
-fn run_on_screen(edit state: State, path: Path, target: Path) -> ui.Ending {
-  (ending, received) = terminal.full_screen(time_to_stop, screen => with ScreenIo = screen.io() {
-    ui.run(edit state, screen_options, (edit draft, edit provider) => with ui.View = edit provider {
+fn run_view(take start: State, path: Path, target: Path) -> ui.Ending {
+  var state = start
+  ending = ui.run(
+    edit state,
+    screen_options,
+    (edit draft, edit provider) => with ui.View = edit provider {
       view.show(edit draft.app, path.display())
       if draft.app.request.take() is some(request) { serve(edit draft, request, path, target) }
+      Unsaved.set(if draft.app.has_changes() { draft.app.review } else { none })
+    },
+  )
+
+  // The user has saved the changes, or has chosen to discard them.
+  if ending == :quit { Unsaved.set(none) }
+  Unsaved.end_view()
+  ending
+}
+
+// Takes over the terminal, runs the view until it ends, and then puts the terminal back.
+fn run_on_screen(state: State, path: Path, target: Path) -> ui.Ending {
+  var ending = ui.Ending.interrupted
+  (_, received) = terminal.full_screen(time_to_stop, screen => {
+    // This has to be inside `full_screen`, which would otherwise keep these signals to itself.
+    sockets.receive_signals([:term, :hup, :int, :quit], signals => {
+      tasks.cancel_when_with(
+        edit ending,
+        () => unsaved.watch(signals, path),
+        (edit result) => with ScreenIo = screen.io() { result = run_view(state, path, target) },
+      )
     })
   })
 
   // If a signal stopped the program, it exits by that signal once main has returned.
   if received is some(signal) { Signals.exit_with_signal(signal) }
   ending
-}
-
-fn keep_changes(app: App, path: Path) {
-  if not app.has_changes() { return }
-  kept = storage.rescue(path, app.review.plan) catch e {
-    Console.print(document.encode(app.review.plan))
-    return Log.line("wafer: the changes couldn't be saved, so they're printed: {e}")
-  }
-
-  Log.line("wafer: the unsaved changes are in {kept}")
 }
 
 fn main() -> u8 {
@@ -135,7 +151,7 @@ fn main() -> u8 {
     "./{storage.stem(path)}.cycle.csv"
   }
 
-  var state = load(path) catch e {
+  state = load(path) catch e {
     return match e {
       io.Error(reason) => io.report(1, "wafer: {reason}")
       document.Invalid(invalid) =>
@@ -143,16 +159,16 @@ fn main() -> u8 {
     }
   }
 
-  ending = run_on_screen(edit state, path, target) catch e {
-    keep_changes(state.app, path)
-    return io.report(1, "wafer: can't use the terminal: {e}")
-  }
+  with Unsaved = Changes.new() {
+    ending = run_on_screen(state, path, target) catch e {
+      unsaved.keep_or_print(path)
+      return io.report(1, "wafer: can't use the terminal: {e}")
+    }
 
-  match ending {
-    :quit => 0
-    :interrupted => {
-      keep_changes(state.app, path)
-      130  // as a shell reports Ctrl-C
+    unsaved.keep_or_print(path)
+    match ending {
+      :quit => 0
+      :interrupted => unsaved.interrupted_code
     }
   }
 }

@@ -270,6 +270,55 @@ test "changes survive a signal, in a file of their own" with scenarios {
   })
 }
 
+test "an interruption leaves one copy of the changes, and says where" with scenarios {
+  scenarios.run(main, autostart: false, () => {
+    app = start("t.json")
+    press(app, "\tll7\r", "(changed)")
+    if each(false, true) {
+      app.signal(each(:term, :hup, :int, :quit))
+    } else {
+      app.type_text("\x03\x03")
+    }
+
+    _ = app.wait_for_exit(10s)
+    expect etch_time("t.unsaved-1.json") == 7 and read_file("t.unsaved-2.json") is none
+    expect app.stderr() == "wafer: the unsaved changes are in ./t.unsaved-1.json\n"
+  })
+}
+
+test "a signal in the middle of editing keeps the last table that was shown, or a later one"
+    with scenarios {
+  scenarios.run(main, autostart: false, () => {
+    app = start("t.json")
+    press(app, "\tll7\r", "(changed)")
+    _ = tasks.all(
+      () => for time in 8..=12 {
+        app.type_text("{time}\r")
+        _ = tasks.sleep(10ms)
+      },
+      () => {
+        _ = tasks.sleep(10ms * each(0..5))
+        app.signal(:term)
+      },
+    )
+
+    _ = app.wait_for_exit(10s)
+    kept = etch_time("t.unsaved-2.json") else etch_time("t.unsaved-1.json") else panic("no copy")
+    drawn = app.terminal_output()
+    expect [7, 8, 9, 10, 11, 12].filter(time => drawn.contains("     {time}\x1b")).max()
+        is some(shown)
+      and shown <= kept <= 12
+  })
+}
+
+test "changes that were saved, undone or discarded leave no copy" with scenarios {
+  scenarios.run(main, autostart: false, () => {
+    (keys, code) = each(("qy", 0), ("qn", 0), ("s\x03", 130), ("u\x03", 130))
+    expect exit_code(start("t.json"), "\tll7\r" + keys) == code
+    expect read_file("t.unsaved-1.json") is none
+  })
+}
+
 test "changes that can't be saved at an interruption are printed" with scenarios {
   scenarios.run(main, autostart: false, () => {
     app = start("t.json")

@@ -5,6 +5,7 @@ import signal, struct, subprocess, tempfile, termios, time
 
 SIGNALS = [signal.SIGTERM, signal.SIGHUP, signal.SIGINT, signal.SIGQUIT]
 END_OF_FRAME = b"\x1b[?2026l"
+LEAVE_SCREEN = b"\x1b[?1049l"
 
 
 class Run:
@@ -24,9 +25,12 @@ class Run:
     def press(self, keys, text):
         """Waits for the whole of a frame that has the text."""
         os.write(self.ours, keys.encode())
+        self.wait_for(text.encode(), END_OF_FRAME)
+
+    def wait_for(self, first, second):
         drawn = b""
-        while END_OF_FRAME not in drawn.partition(text.encode())[2]:
-            assert select.select([self.ours], [], [], 60)[0], f"it never showed {text}"
+        while second not in drawn.partition(first)[2]:
+            assert select.select([self.ours], [], [], 60)[0], f"it never showed {first} and then {second}"
             drawn += os.read(self.ours, 1 << 16)
 
     def leave_working(self):
@@ -73,6 +77,8 @@ def check(freeze, sent, changes, last_key=""):
         run.child.send_signal(sent)
         assert run.child.wait(15) == -sent
         assert run.tables() == expected, f"it left {sorted(run.tables())}"
+        if changes and freeze == Run.leave_working:
+            run.wait_for(LEAVE_SCREEN, b"the unsaved changes are in ./moves.unsaved-1.json")
 
 
 # The program would inherit a signal that's ignored here, and SIGQUIT could leave a core file.
