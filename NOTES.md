@@ -2,10 +2,7 @@
 
 ## Open questions about the spec
 
-- May wafers leave without the last step while all of its chambers are out of service? Checking the table
-  "for the chambers that remain" could mean that, but it would break rule 2, so they may not. With the
-  example's Dry down, Rinse to Out "skips step 3", and `o` says "No chamber does step 3." To drop a step
-  from the recipe, delete its chambers.
+None.
 
 ## Rules that must always hold
 
@@ -42,7 +39,7 @@
   step number work in parallel.
 - The table covers only the repeating cycle, and not filling or emptying the tool.
 - In always has a wafer, and Out always has room. Out follows the highest step of any chamber, even
-  one that no move uses or that's out of service.
+  one that no move uses or that's out of service. To drop a step from the recipe, delete its chambers.
 - A chamber that's out of service can still be chosen for a move, by typing, by Space or by `a`.
 - The wafers at the start are numbered from the last step back, and those in parallel chambers in the
   order that the chambers are listed, whichever was loaded first. Each new wafer gets the next number.
