@@ -312,6 +312,12 @@ test "the help says how to take a chamber out of service" {
   expect screen_after("?").contains("a chamber out of service (down) or put it back")
 }
 
+test "the help has the keys for typing and overwriting, and all of it fits at 80 by 24" {
+  expect screen_after("?").contains(
+    each("begin a time or a step too", "begin typing none", "w overwrite", "that chamber's limit.")
+  )
+}
+
 test "J and K reorder the moves, and stop at the ends" {
   expect screen_after("J").contains("1 Rinse Dry") and selected_after("J") == "Dry"
   expect screen_after("JJJJJKKKKK") == screen_after("")
