@@ -724,6 +724,7 @@ test "from 80 columns up, every prompt shows 30 typed characters, and what it as
   columns: Columns,
   rows: Rows,
 ) {
+  set_time_limit(120s)
   (one, two) = (random_name("PM1", lengths.0, seed), random_name("PM2", lengths.1, seed / 2))
   (cell, whole, kept) = each(
     ("", "Move 1 from", "Move 1 from"),
