@@ -5,26 +5,12 @@ import ./app { App }
 import ./export
 import ./plan { Chamber, Millis, Move, Plan, Step }
 import ./queues
-import ./samples { plan_of, random_tool, tool_of, with_down, with_etch2 }
-import ./view
+import ./samples { moves_of, plan_of, random_tool, tool_of, with_down, with_etch2 }
+import ./screen_tests/driver { notice_of, press, screen_of, selected_in, squeezed }
 
 const down = "\x1b[B"
 const up = "\x1b[A"
 const escape = "\x1b"
-
-fn press(edit app: App, keys: Str, size: (Int, Int) = (80, 24)) -> tui.Frame {
-  var session = ui.Session.new(size)
-  session.send_keys(keys, uses_alt: false)
-  session.render((edit provider) => with ui.View = edit provider {
-    view.show(edit app, "t.json")
-    if app.request == :find_orders {
-      app.request = none
-      app.list_orders(find(app.review.plan))
-    }
-  })
-}
-
-fn squeezed(line: Str) -> Text { line.words().list().join(" ") }
 
 // The list's lines and then its remarks, with each run of spaces made one.
 fn list_in(frame: tui.Frame) -> List<Text> {
@@ -42,9 +28,9 @@ fn list_for(start: Plan) -> List<Text> {
 // What the foot says when there's nothing to list.
 fn refusal_for(start: Plan) -> Text {
   var app = App.new(start)
-  text = press(edit app, "o").text()
+  frame = press(edit app, "o")
   expect app.mode == :browsing and app.review.plan == start
-  squeezed(text.lines()[22])
+  notice_of(frame)
 }
 
 test "o lists the example's five best orders, on any sheet" {
@@ -208,8 +194,6 @@ test "from 80 by 10 up, the fullest list shows whole, and only its chosen line i
   ]
 }
 
-fn moves_of(words: Str) -> List<Move> { plan_of(words, []).moves }
-
 fn moves_after(keys: Str, start: Plan) -> List<Move> {
   var app = App.new(start)
   _ = press(edit app, keys)
@@ -231,7 +215,7 @@ test "Enter takes an order in one step of undo, or in none if I have it already"
 test "taking an order goes to move 1, even if the moves stay as they are" {
   var app = App.new(plan.example())
   frame = press(edit app, each("", "o\r") + "jjl\t\to\r")
-  expect app.sheet == :moves and app.cursor().row == 1 and ui.highlighted_text(frame).trim() == "In"
+  expect app.sheet == :moves and app.cursor().row == 1 and selected_in(frame) == "In"
 }
 
 test "two orders with one round differ in which parallel chamber is emptied" {
@@ -266,16 +250,15 @@ test "every line gets a ✓ with the figures that it showed, and only the moves 
   }
 }
 
-fn screen_after(edit app: App, keys: Str) -> Text {
-  press(edit app, keys, (80, 30)).text().lines().map(line => squeezed(line)).join("\n")
-}
+// Six chambers all show on a screen of this size.
+const tall = (80, 30)
 
 test "with an unused chamber down, the cycle and the export stay, and o does without it" {
   start = with_etch2(each(1_500, none))
   var app = App.new(start)
-  expect screen_after(edit app, "\tjjj").contains("Etch2 1 60,000 10,000 unused")
+  expect screen_of(press(edit app, "\tjjj", tall)).contains("Etch2 1 60,000 10,000 unused")
 
-  screen = screen_after(edit app, " ")
+  screen = screen_of(press(edit app, " ", tall))
   expect screen.contains("Etch2 1 60,000 10,000 down") and screen.contains("(changed)")
   expect screen.contains("Cycle 69,000 ms") and screen.contains("✓")
   expect export.sequence(app.review.plan) == export.sequence(start)
@@ -284,13 +267,13 @@ test "with an unused chamber down, the cycle and the export stay, and o does wit
 
 test "with a chamber down that my moves use, they stay, and aren't timed or exported" {
   var app = App.new(with_etch2(1_500))
-  screen = screen_after(edit app, "\t ")
+  screen = screen_of(press(edit app, "\t ", tall))
   expect screen.contains("No cycle time yet\n✗ Move 3: Etch is out of service.")
   expect screen.contains("\n!3 Etch Rinse") and screen.contains("Etch 1 60,000 10,000 down")
   expect app.review.plan.moves == plan.example().moves
   expect export.sequence(app.review.plan) fails export.NotSafe {}
-  expect screen_after(edit app, "u").contains("✓")
-  expect screen_after(edit app, "r") == screen
+  expect screen_of(press(edit app, "u", tall)).contains("✓")
+  expect screen_of(press(edit app, "r", tall)) == screen
 }
 
 test "o sends the wafers through the parallel chamber that remains" {
@@ -304,7 +287,7 @@ test "o sends the wafers through the parallel chamber that remains" {
     "Yours: ✗",
   ]
 
-  screen = screen_after(edit app, "\r")
+  screen = screen_of(press(edit app, "\r", tall))
   expect app.review.plan.moves == moves_of("iD BC Co DB")
   expect screen.contains("Cycle 69,000 ms") and screen.contains("✓")
   expect screen.contains("Etch 1 60,000 10,000 down")
@@ -327,17 +310,18 @@ test "a chamber that's down has no turn, and stays down when it's renamed or ano
   _ = press(edit app, "\r")
   expect app.review.plan.moves == moves_of("iA Fo BE CF iB Fo AC EF")
 
-  screen = screen_after(edit app, "\t\rSpare\rkkkd")
+  screen = screen_of(press(edit app, "\t\rSpare\rkkkd", tall))
   expect screen.contains("Spare 2 30,000 2,000 down") and screen.count("down") == 1
   expect list_in(press(edit app, "o"))[0] == "76.59 94,000 16,000 3 In 3 2 1"
 }
 
 test "the verdict names each chamber that's down in turn, and only then another fault" {
   var app = App.new(Plan { ..six_named_chambers(), moves: moves_of("Fo BD") })
-  expect screen_after(edit app, "\tj jj ").contains("✗ Move 2: A2 is out of service.")
-  expect screen_after(edit app, "kk ").contains("✗ Move 2: B2 is out of service.")
-  expect screen_after(edit app, "\t\t\tj\rIn\r").contains("✗ Move 2: B2 is out of service.")
-  expect screen_after(edit app, "\tjj ").contains("✗ Move 2: In to B2 skips step 1.")
+  expect screen_of(press(edit app, "\tj jj ", tall)).contains("✗ Move 2: A2 is out of service.")
+  expect screen_of(press(edit app, "kk ", tall)).contains("✗ Move 2: B2 is out of service.")
+  expect screen_of(press(edit app, "\t\t\tj\rIn\r", tall))
+    .contains("✗ Move 2: B2 is out of service.")
+  expect screen_of(press(edit app, "\tjj ", tall)).contains("✗ Move 2: In to B2 skips step 1.")
 }
 
 test "13 chambers get orders once one of them is down" {

@@ -1,6 +1,6 @@
 import ./queues
 import ./route
-import ./samples { plan_of, tool_of, with_down }
+import ./samples { moves_of, plan_of, tool_of, with_down }
 
 fn all_cycles(plan: Plan) -> List<List<Move>> {
   recipe = of(plan)
@@ -8,8 +8,6 @@ fn all_cycles(plan: Plan) -> List<List<Move>> {
     recipe.all_starts(round).map(start => recipe.moves(Order { round, start }))
   })
 }
-
-fn moves_of(words: Str) -> List<Move> { plan_of(words, []).moves }
 
 test "with no chambers, the only order is In to Out" {
   expect all_cycles(Plan {}) == [moves_of("io")]

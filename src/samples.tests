@@ -11,16 +11,17 @@ fn station(letter: u8) -> Station {
   }
 }
 
-// `moves` is like "Ao iA", where i is In, o is Out and the capitals are chambers. Each of
-// `chambers` is a step, a process time and a wait limit. Every trip takes `travel`.
+// `words` is like "Ao iA", where i is In, o is Out and the capitals are chambers.
+pub fn moves_of(words: Str) -> List<Move> {
+  words.words().map(word => Move { from: station(word[0]), to: station(word[1]) })
+}
+
+// `moves` is as for `moves_of`. Each of `chambers` is a step, a process time and a wait limit.
+// Every trip takes `travel`.
 pub fn plan_of(moves: Str, chambers: [(Step, Millis, Millis?)], travel: Millis = 10) -> Plan {
-  var plan = Plan {}
+  var plan = Plan { moves: moves_of(moves) }
   for index, (step, process, max_wait) in chambers {
     plan.chambers.push(Chamber { name: "{Char(u8(index + 'A'))}", step, process, max_wait })
-  }
-
-  for word in moves.words() {
-    plan.moves.push(Move { from: station(word[0]), to: station(word[1]) })
   }
 
   stations = plan.stations()

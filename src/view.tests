@@ -7,34 +7,16 @@ import ./plan { Plan }
 import ./report
 import ./route
 import ./samples { plan_of, random_plan, with_down }
+import ./screen_tests/driver {
+  foot_of, frame_after, lines_of, press, render, screen_after, screen_of, selected_after,
+  selected_in,
+}
 import ./timetable { Timetable }
 
 const down = "\x1b[B"
 const right = "\x1b[C"
 const end = "\x1b[F"
 const back_tab = "\x1b[Z"
-
-fn press(edit app: App, keys: Str, size: (Int, Int) = (80, 24)) -> tui.Frame {
-  var session = ui.Session.new(size)
-  session.send_keys(keys, uses_alt: false)
-  session.render((edit provider) => with ui.View = edit provider { show(edit app, "t.json") })
-}
-
-fn frame_after(keys: Str, start: Plan = plan.example()) -> tui.Frame {
-  var app = App.new(start)
-  press(edit app, keys)
-}
-
-// The screen's lines, with each run of spaces made one.
-fn lines_of(frame: tui.Frame) -> List<Text> {
-  frame.text().lines().map(line => line.words().list().join(" "))
-}
-
-fn screen_after(keys: Str, start: Plan = plan.example()) -> Text {
-  lines_of(frame_after(keys, start)).join("\n")
-}
-
-fn selected_after(keys: Str) -> Text { ui.highlighted_text(frame_after(keys)).trim() }
 
 test "the moves show their times, their waits and what each chamber then holds" {
   expect screen_after("").contains("""
@@ -335,11 +317,11 @@ test "no keys break the screen, and undo always leads back" (
   rows: u8,
 ) {
   var app = App.new(plan.example()), session = ui.Session.new((Int(columns), Int(rows)))
-  _ = session.render((edit provider) => with ui.View = edit provider { show(edit app, "t.json") })
+  _ = render(edit session, edit app)
   for choice in choices.first_items(60) {
     events = session.active_events()
     session.send_event(events[choice % events.size])
-    _ = session.render((edit provider) => with ui.View = edit provider { show(edit app, "t.json") })
+    _ = render(edit session, edit app)
   }
 
   for _ in choices.first_items(60) { app.undo() }
@@ -370,7 +352,7 @@ test "a short terminal shows the selected row under its headings" {
     (to_dry + "\r", "Name Step", "Dry 3 20,000"),
   )
   var app = App.new(plan.example())
-  screen = lines_of(press(edit app, keys, (80, each(10, 11, 12)))).join("\n")
+  screen = screen_of(press(edit app, keys, (80, each(10, 11, 12))))
   expect screen.contains("Cycle 69,000 ms") and screen.contains("✓")
   expect screen.cut_text(headings).1 is some(below) and below.contains(row)
 }
@@ -390,8 +372,7 @@ fn check_in_view(app: App, frame: tui.Frame) {
   title = lines.find_where(line => line.contains("[{app.sheet.title}]"))
   expect title is some(at) and lines[at + 1].starts_with(grid.columns[0].title)
   if grid.rows == 0 { return }
-  selected = ui.highlighted_text(frame)
-  expect selected.trim() == app.sheet.cell(app.review, cursor.row, cursor.column).text
+  expect selected_in(frame) == app.sheet.cell(app.review, cursor.row, cursor.column).text
 }
 
 test "from 80 by 10 up, only a question or the help hides the selection, the cycle or the verdict" (
@@ -405,8 +386,7 @@ test "from 80 by 10 up, only a question or the help hides the selection, the cyc
   for choice in choices.first_items(30) {
     // A notice can name a long path, and so take many rows.
     if choice % 3 == 0 { app.tell("notice ".repeat(notice_words)) }
-    frame =
-      session.render((edit provider) => with ui.View = edit provider { show(edit app, "t.json") })
+    frame = render(edit session, edit app)
     if app.mode is :browsing | :typing(_) {
       check_in_view(app, frame)
       if app.notice is some(notice) { expect frame.text().contains(notice.text.first_bytes(6)) }
@@ -486,8 +466,8 @@ test "the verdict, each figure and each mark on the screen agree with the timeta
   plan = random_plan(seed)
   (times, holdings) = (timetable.of(plan), route.follow(plan).holdings)
   var app = App.new(plan)
-  text = press(edit app, "", (180, 44)).text()
-  lines = text.lines().map(line => line.words().list().join(" "))
+  frame = press(edit app, "", (180, 44))
+  (text, lines) = (frame.text(), lines_of(frame))
   is_late = times.rows.any(row => row.overstay > 0)
   expect lines[2].starts_with(if is_late { "✗" } else { "✓" }) and text.contains("!") == is_late
   wafers = plan.moves.count(move => move.from == :input).with_noun("wafer", "wafers")
@@ -515,16 +495,14 @@ test "the verdict, each figure and each mark on the screen agree with the timeta
 
 const not_a_time = "Type whole milliseconds, as in 1500, or seconds, as in 1.5s."
 
-fn foot(frame: tui.Frame) -> Text { lines_of(frame)[frame.rows - 1] }
-
 // These keys set Rinse's process to 8s, and go to its Max wait.
 const quick_rinse = "\tjll8s\rl"
 
 test "a point that's typed straight onto a cell is part of the text" {
   var app = App.new(plan.example())
-  expect foot(press(edit app, quick_rinse + ".5s")) == "Rinse max wait (or none): .5s"
+  expect foot_of(press(edit app, quick_rinse + ".5s")) == "Rinse max wait (or none): .5s"
   refused = press(edit app, "\r")
-  expect refused.text().contains(not_a_time) and foot(refused) == "Rinse max wait (or none): .5s"
+  expect refused.text().contains(not_a_time) and foot_of(refused) == "Rinse max wait (or none): .5s"
 
   screen = press(edit app, "\x1b0.5s\r").text()
   expect app.review.plan.chambers[1].max_wait == 500
@@ -589,8 +567,7 @@ fn has_effect(start: App, keys: Str) -> Bool {
   var app = copy start, session = ui.Session.new((80, 24))
   before = press(edit app, "")
   session.send_keys(keys, uses_alt: false)
-  after =
-    session.render((edit provider) => with ui.View = edit provider { show(edit app, "t.json") })
+  after = render(edit session, edit app)
   after.text() != before.text()
     or app.cursor() != start.cursor()
     or session.has_quit()
@@ -641,7 +618,7 @@ test "none can be typed straight onto a Max wait, and the moves stay" {
   limited = app.review.plan
   frame = press(edit app, each("none\r", "None\r"))
   expect app.request is none and app.review.plan.moves == plan.example().moves
-  expect ui.highlighted_text(frame).trim() == "none" and app.sheet == :chambers
+  expect selected_in(frame) == "none" and app.sheet == :chambers
   expect frame.text().contains("Cycle 69,000 ms") and frame.text().contains("✓")
   expect press(edit app, "u").text().contains("✗") and app.review.plan == limited
 }
@@ -649,7 +626,7 @@ test "none can be typed straight onto a Max wait, and the moves stay" {
 test "o on a Max wait still asks for the orders, and n and y do nothing on other times" {
   var app = App.new(plan.example())
   _ = press(edit app, "\tjlllo")
-  expect app.request == :find_orders and app.mode == :browsing
+  expect app.mode is :choosing_order(_, _) and app.typed == ""
 
   cell = each("\tl", "\tll", "\t\t", "\t\t\t")
   expect screen_after(cell + each("n", "N", "y")) == screen_after(cell)
@@ -665,7 +642,7 @@ test "a time or a step can be typed straight in as it's shown, and runs no comma
     value = app.sheet.cell(App.new(start).review, row, column).text
     frame = press(edit app, value + "\r")
     expect app.request is none and app.mode == :browsing and app.review.plan.moves == start.moves
-    expect ui.highlighted_text(frame).trim() == value
+    expect selected_in(frame) == value
   }
 }
 
@@ -689,10 +666,10 @@ const etch_to_rinse = "\t\tjl"
 test "a travel time shows as it's typed, after the start of two long names" {
   rinse = each("PM2 megasonic rinse, north side", "PM2 megasonic rinse, north")
   var app = App.new(with_names("PM1 dielectric etch, north side", rinse))
-  expect foot(press(edit app, etch_to_rinse + "12500"))
+  expect foot_of(press(edit app, etch_to_rinse + "12500"))
     == "Travel from PM1 dielectric… to PM2 megasonic …: 12500"
   expect press(edit app, "\ry").text().contains("Cycle 80,000 ms")
-  expect foot(frame_after(etch_to_rinse + "12500")) == "Travel from Etch to Rinse: 12500"
+  expect foot_of(frame_after(etch_to_rinse + "12500")) == "Travel from Etch to Rinse: 12500"
 }
 
 test "a chamber's numbers show as they're typed, and its long name is kept whole" {
@@ -702,7 +679,7 @@ test "a chamber's numbers show as they're typed, and its long name is kept whole
   )
   (cell, asked) = each(("l", "step"), ("ll", "process time"), ("lll", "max wait"))
   var app = App.new(plan.example())
-  line = foot(press(edit app, "\t\r{name}\r{cell}999,999,999", (80, each(24, 10))))
+  line = foot_of(press(edit app, "\t\r{name}\r{cell}999,999,999", (80, each(24, 10))))
   expect line.starts_with("PM1") and line.contains("… {asked}") and line.ends_with(": 999,999,999")
   _ = press(edit app, "\r")
   expect document.decode(document.encode(app.review.plan)).chambers[0].name == name
@@ -738,7 +715,7 @@ test "from 80 columns up, every prompt shows 30 typed characters, and what it as
   )
   var app = App.new(with_names(one, two))
   typed = "123456789012345678901234567890"
-  (label, shown) = foot(press(edit app, cell + typed, (columns, rows))).cut_text(": ")
+  (label, shown) = foot_of(press(edit app, cell + typed, (columns, rows))).cut_text(": ")
   expect shown == typed
   expect label.words().map(word => if word.starts_with("PM") { word[..3] } else { word }).join(" ")
     == kept
@@ -754,9 +731,8 @@ test "from 80 columns up, every prompt shows 30 typed characters, and what it as
 test "a time comes back into view when text that was too long is deleted, or the terminal grows" {
   var app = App.new(with_names("PM1".repeat(30))), session = ui.Session.new((each(20, 80), 24))
   session.send_keys("\tll12500" + "0".repeat(60) + "\x7f".repeat(60))
-  _ = session.render((edit provider) => with ui.View = edit provider { show(edit app, "t.json") })
+  _ = render(edit session, edit app)
   session.resize((80, 24))
-  frame =
-    session.render((edit provider) => with ui.View = edit provider { show(edit app, "t.json") })
-  expect foot(frame).ends_with("… process time: 12500")
+  frame = render(edit session, edit app)
+  expect foot_of(frame).ends_with("… process time: 12500")
 }

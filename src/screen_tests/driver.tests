@@ -1,0 +1,46 @@
+// Runs the real view with no terminal, and reads what it draws.
+import extra/term_ui as ui
+import extra/tui { Frame }
+import ../app { App }
+import ../listing
+import ../plan { Plan }
+import ../view
+
+// A search for orders is done as main would do it. Any other request is left in `app`.
+pub fn render(edit session: ui.Session, edit app: App) -> Frame {
+  session.render((edit provider) => with ui.View = edit provider {
+    view.show(edit app, "t.json")
+    if app.request == :find_orders {
+      app.request = none
+      app.list_orders(listing.find(app.review.plan))
+    }
+  })
+}
+
+pub fn press(edit app: App, keys: Str, size: (Int, Int) = (80, 24)) -> Frame {
+  var session = ui.Session.new(size)
+  session.send_keys(keys, uses_alt: false)
+  render(edit session, edit app)
+}
+
+// Makes each run of spaces one, and drops those at the ends.
+pub fn squeezed(line: Str) -> Text { line.words().list().join(" ") }
+
+pub fn lines_of(frame: Frame) -> List<Text> { frame.text().lines().map(line => squeezed(line)) }
+pub fn screen_of(frame: Frame) -> Text { lines_of(frame).join("\n") }
+pub fn notice_of(frame: Frame) -> Text { lines_of(frame)[frame.rows - 2] }
+pub fn foot_of(frame: Frame) -> Text { lines_of(frame)[frame.rows - 1] }
+pub fn selected_in(frame: Frame) -> Text { ui.highlighted_text(frame).trim() }
+
+// These open a table afresh, and press the keys.
+
+pub fn frame_after(keys: Str, start: Plan = plan.example()) -> Frame {
+  var app = App.new(start)
+  press(edit app, keys)
+}
+
+pub fn screen_after(keys: Str, start: Plan = plan.example()) -> Text {
+  screen_of(frame_after(keys, start))
+}
+
+pub fn selected_after(keys: Str) -> Text { selected_in(frame_after(keys)) }
