@@ -6,11 +6,9 @@ import ./export
 import ./plan { Chamber, Millis, Move, Plan, Step }
 import ./queues
 import ./samples { moves_of, plan_of, random_tool, tool_of, with_down, with_etch2 }
-import ./screen_tests/driver { notice_of, press, screen_of, selected_in, squeezed }
-
-const down = "\x1b[B"
-const up = "\x1b[A"
-const escape = "\x1b"
+import ./screen_tests/driver { go_to, notice_of, press, screen_of, selected_in, squeezed }
+import ./screen_tests/go
+import ./screen_tests/keys { down, escape, up }
 
 // The list's lines and then its remarks, with each run of spaces made one.
 fn list_in(frame: tui.Frame) -> List<Text> {
@@ -52,7 +50,7 @@ test "the help names o" {
 
 test "no other letter or digit does anything in the list, and Escape changes nothing" {
   var app = App.new(plan.example())
-  before = press(edit app, "\tj").text()
+  before = press(edit app, go.rinse_name).text()
   listed = press(edit app, "o")
   for key in "abcdefghilmnopqrstuvwxyzABCDEFGHIJKLMNOPQRSTUVWXYZ0123456789 \t".chars {
     frame = press(edit app, "{key}")
@@ -202,7 +200,7 @@ fn moves_after(keys: Str, start: Plan) -> List<Move> {
 
 test "Enter takes an order in one step of undo, or in none if I have it already" {
   var app = App.new(plan.example())
-  taken = press(edit app, "\tjll1s\ro\r").text()
+  taken = press(edit app, go.rinse_process + "1s\ro\r").text()
   expect app.review.plan.moves == moves_of("iA Co AB BC")
   expect taken.contains("Cycle 74,000 ms") and taken.contains("✓")
   expect export.sequence(app.review.plan) succeeds
@@ -214,7 +212,9 @@ test "Enter takes an order in one step of undo, or in none if I have it already"
 
 test "taking an order goes to move 1, even if the moves stay as they are" {
   var app = App.new(plan.example())
-  frame = press(edit app, each("", "o\r") + "jjl\t\to\r")
+  _ = press(edit app, each("", "o\r"))
+  go_to(edit app, :moves, "3", "To")
+  frame = press(edit app, go.travel + "o\r")
   expect app.sheet == :moves and app.cursor().row == 1 and selected_in(frame) == "In"
 }
 
@@ -250,15 +250,13 @@ test "every line gets a ✓ with the figures that it showed, and only the moves 
   }
 }
 
-// Six chambers all show on a screen of this size.
-const tall = (80, 30)
-
 test "with an unused chamber down, the cycle and the export stay, and o does without it" {
   start = with_etch2(each(1_500, none))
   var app = App.new(start)
-  expect screen_of(press(edit app, "\tjjj", tall)).contains("Etch2 1 60,000 10,000 unused")
+  go_to(edit app, :chambers, "Etch2", "Name")
+  expect screen_of(press(edit app, "")).contains("Etch2 1 60,000 10,000 unused")
 
-  screen = screen_of(press(edit app, " ", tall))
+  screen = screen_of(press(edit app, " "))
   expect screen.contains("Etch2 1 60,000 10,000 down") and screen.contains("(changed)")
   expect screen.contains("Cycle 69,000 ms") and screen.contains("✓")
   expect export.sequence(app.review.plan) == export.sequence(start)
@@ -267,18 +265,18 @@ test "with an unused chamber down, the cycle and the export stay, and o does wit
 
 test "with a chamber down that my moves use, they stay, and aren't timed or exported" {
   var app = App.new(with_etch2(1_500))
-  screen = screen_of(press(edit app, "\t ", tall))
+  screen = screen_of(press(edit app, go.etch_name + " "))
   expect screen.contains("No cycle time yet\n✗ Move 3: Etch is out of service.")
   expect screen.contains("\n!3 Etch Rinse") and screen.contains("Etch 1 60,000 10,000 down")
   expect app.review.plan.moves == plan.example().moves
   expect export.sequence(app.review.plan) fails export.NotSafe {}
-  expect screen_of(press(edit app, "u", tall)).contains("✓")
-  expect screen_of(press(edit app, "r", tall)) == screen
+  expect screen_of(press(edit app, "u")).contains("✓")
+  expect screen_of(press(edit app, "r")) == screen
 }
 
 test "o sends the wafers through the parallel chamber that remains" {
   var app = App.new(with_etch2(1_500))
-  expect list_in(press(edit app, "\t o")) == [
+  expect list_in(press(edit app, go.etch_name + " o")) == [
     "52.17 69,000 11,000 2 In 2 3 1",
     "52.17 69,000 13,000 3 In 3 2 1",
     "48.00 75,000 13,500 2 In 2 1 3",
@@ -287,7 +285,7 @@ test "o sends the wafers through the parallel chamber that remains" {
     "Yours: ✗",
   ]
 
-  screen = screen_of(press(edit app, "\r", tall))
+  screen = screen_of(press(edit app, "\r"))
   expect app.review.plan.moves == moves_of("iD BC Co DB")
   expect screen.contains("Cycle 69,000 ms") and screen.contains("✓")
   expect screen.contains("Etch 1 60,000 10,000 down")
@@ -306,22 +304,33 @@ fn six_named_chambers() -> Plan {
 
 test "a chamber that's down has no turn, and stays down when it's renamed or another is deleted" {
   var app = App.new(six_named_chambers())
-  expect list_in(press(edit app, "\tjjj o"))[0] == "116.12 62,000 16,000 4 In 3 1 2"
+  go_to(edit app, :chambers, "B2", "Name")
+  expect list_in(press(edit app, " o"))[0] == "116.12 62,000 16,000 4 In 3 1 2"
   _ = press(edit app, "\r")
   expect app.review.plan.moves == moves_of("iA Fo BE CF iB Fo AC EF")
 
-  screen = screen_of(press(edit app, "\t\rSpare\rkkkd", tall))
+  go_to(edit app, :chambers, "B2", "Name")
+  _ = press(edit app, "\rSpare\r")
+  go_to(edit app, :chambers, "A1", "Name")
+  screen = screen_of(press(edit app, "d", (80, 30)))
   expect screen.contains("Spare 2 30,000 2,000 down") and screen.count("down") == 1
   expect list_in(press(edit app, "o"))[0] == "76.59 94,000 16,000 3 In 3 2 1"
 }
 
+// Presses Space on a chamber, and returns the screen.
+fn toggle(edit app: App, name: Str) -> Text {
+  go_to(edit app, :chambers, name, "Name")
+  screen_of(press(edit app, " "))
+}
+
 test "the verdict names each chamber that's down in turn, and only then another fault" {
   var app = App.new(Plan { ..six_named_chambers(), moves: moves_of("Fo BD") })
-  expect screen_of(press(edit app, "\tj jj ", tall)).contains("✗ Move 2: A2 is out of service.")
-  expect screen_of(press(edit app, "kk ", tall)).contains("✗ Move 2: B2 is out of service.")
-  expect screen_of(press(edit app, "\t\t\tj\rIn\r", tall))
-    .contains("✗ Move 2: B2 is out of service.")
-  expect screen_of(press(edit app, "\tjj ", tall)).contains("✗ Move 2: In to B2 skips step 1.")
+  _ = toggle(edit app, "A2")
+  expect toggle(edit app, "B2").contains("✗ Move 2: A2 is out of service.")
+  expect toggle(edit app, "A2").contains("✗ Move 2: B2 is out of service.")
+  go_to(edit app, :moves, "2", "From")
+  expect screen_of(press(edit app, "\rIn\r")).contains("✗ Move 2: B2 is out of service.")
+  expect toggle(edit app, "B2").contains("✗ Move 2: In to B2 skips step 1.")
 }
 
 test "13 chambers get orders once one of them is down" {
@@ -329,7 +338,7 @@ test "13 chambers get orders once one of them is down" {
   expect refusal_for(start) == "Orders can be found for up to 8 steps and 12 chambers."
 
   var app = App.new(start)
-  expect list_in(press(edit app, "\t o"))[0] == "340.15 127,000 48,000 12 In 1"
+  expect list_in(press(edit app, go.etch_name + " o"))[0] == "340.15 127,000 48,000 12 In 1"
   _ = press(edit app, "\r")
   moves = app.review.plan.moves
   expect moves.size == 24 and moves[..4] == moves_of("iB Co iC Do")

@@ -8,6 +8,7 @@ import unix { FakeTerminal }
 import extra/tui
 import server/scenarios { HostProcess, becomes_true, read_file, start_command, write_file }
 import ./samples { with_down, with_etch2 }
+import ./screen_tests/go
 
 fn screen(app: HostProcess) -> Text {
   var pane = tui.Pane.new(80, 24, 0)
@@ -46,7 +47,7 @@ fn link(at: Path, target: Path) {
 test "a table that's saved is there the next time" with scenarios {
   scenarios.run(main, autostart: false, () => {
     first = start("")
-    press(first, "\tll71s\r", "moves.json (changed)")
+    press(first, go.etch_process + "71s\r", "moves.json (changed)")
     press(first, "s", "Saved moves.json")
     expect exit_code(first, "q") == 0 and etch_time("moves.json") == 71_000
 
@@ -61,13 +62,13 @@ test "a chamber is still down the next time, and comes back with all its times" 
     tool = with_etch2(1_500)
     write_file("t.json", document.encode(tool))
     first = start("t.json")
-    press(first, "\t x", "Not exported")
+    press(first, go.etch_name + " x", "Not exported")
     press(first, "o\rs", "Saved t.json")
     expect exit_code(first, "q") == 0 and read_file("t.cycle.csv") is none
 
     second = start("t.json")
     press(second, "", "Etch      1   60,000    10,000    down")
-    press(second, "\t ", "Etch      1   60,000    10,000  unused")
+    press(second, go.etch_name + " ", "Etch      1   60,000    10,000  unused")
     press(second, "s", "Saved t.json")
     saved = document.decode(read_file("t.json") else panic("it was saved"))
     expect plan.Plan { ..saved, moves: tool.moves } == tool
@@ -98,7 +99,7 @@ test "however the table and the export are named, the files that the names lead 
     link("out.csv", "/share/line.csv")
     table = each("", "/share/line.json", "../share/line.json", "share/line.json", "chained.json")
     app = start("--export {each("/share/line.csv", "share/line.csv", "out.csv")} {table}".trim())
-    press(app, "\tll71s\rs", "Saved")
+    press(app, go.etch_process + "71s\rs", "Saved")
     press(app, "x", "Exported")
     expect etch_time("/share/line.json") == 71_000
     expect read_file("/share/line.csv") is some(text) and text.contains(",80000,")
@@ -109,11 +110,11 @@ test "however the table and the export are named, the files that the names lead 
 test "quitting with changes asks first" with scenarios {
   scenarios.run(main, autostart: false, () => {
     app = start("t.json")
-    press(app, "\tll7\rq", "Save the changes?")
+    press(app, go.etch_process + "7\rq", "Save the changes?")
     expect exit_code(app, "n") == 0 and read_file("t.json") is none
 
     again = start("t.json")
-    press(again, "\tll7\r\x03", "Save the changes?")
+    press(again, go.etch_process + "7\r\x03", "Save the changes?")
     expect exit_code(again, "y") == 0 and etch_time("t.json") == 7
   })
 }
@@ -121,8 +122,8 @@ test "quitting with changes asks first" with scenarios {
 test "of two copies that save at once, one is told, and may then overwrite" with scenarios {
   scenarios.run(main, autostart: false, () => {
     apps = [start("t.json"), start("t.json")]
-    press(apps[0], "\tll100\r", "(changed)")
-    press(apps[1], "\tll101\r", "(changed)")
+    press(apps[0], go.etch_process + "100\r", "(changed)")
+    press(apps[1], go.etch_process + "101\r", "(changed)")
     for app in apps { app.type_text("s") }
     expect becomes_true(5s, () => apps.count(app => screen(app).contains("Saved t.json")) == 1)
 
@@ -142,7 +143,7 @@ test "another program's changes stay until w is pressed, however the save was as
     app = start("t.json")
     if each(false, true) { press(app, "s", "Saved t.json") }
     write_file("t.json", "someone else's")
-    press(app, "\tll7\r{each("s", "qy")}", "Something else has changed the file")
+    press(app, go.etch_process + "7\r{each("s", "qy")}", "Something else has changed the file")
     app.type_text("\x1b")
     expect becomes_true(5s, () => not screen(app).contains("Something else"))
     expect read_file("t.json") == "someone else's" and screen(app).contains("(changed)")
@@ -157,7 +158,7 @@ test "looking for orders straight after a save doesn't overwrite another version
   scenarios.run(main, autostart: false, () => {
     app = start("")
     press(app, "s", "Saved moves.json.")
-    press(app, "\t ", "Etch is out of service")
+    press(app, go.etch_name + " ", "Etch is out of service")
     var theirs = plan.example()
     theirs.chambers[0].process = 61_000
     write_file("moves.json", document.encode(theirs))
@@ -189,7 +190,7 @@ test "x exports the sequence, and leaves it alone once a wafer overstays" with s
     press(app, "x", "Exported ./t.cycle.csv")
     expected = export.sequence(plan.example())
     expect read_file("t.cycle.csv") == expected
-    press(app, "\tjll1s\rx", "Not exported: mend the problem")
+    press(app, go.rinse_process + "1s\rx", "Not exported: mend the problem")
     expect read_file("t.cycle.csv") == expected and exit_code(app, "qn") == 0
   })
 }
@@ -198,7 +199,7 @@ test "o says that it's searching, keys typed ahead reach the list, and only x wr
     with scenarios {
   scenarios.run(main, autostart: false, () => {
     app = start("t.json")
-    press(app, "\tjll1s\roj\r", "Cycle 98,000 ms")
+    press(app, go.rinse_process + "1s\roj\r", "Cycle 98,000 ms")
     expect app.terminal_output().contains("Searching…") and not screen(app).contains("Searching")
     press(app, "o", "Best orders")
     press(app, "\r", "Cycle 74,000 ms")
@@ -213,7 +214,7 @@ test "o says that it's searching, keys typed ahead reach the list, and only x wr
 test "a search with nothing to list gives the foot back" with scenarios {
   scenarios.run(main, autostart: false, () => {
     app = start("t.json")
-    press(app, "\tjl3\ro", "No chamber does step 2.")
+    press(app, go.rinse_step + "3\ro", "No chamber does step 2.")
     expect screen(app).contains("q quit") and not screen(app).contains("Searching")
     expect exit_code(app, "qn") == 0
   })
@@ -262,7 +263,7 @@ test "changes survive a signal, in a file of their own" with scenarios {
   scenarios.run(main, autostart: false, () => {
     write_file("t.unsaved-1.json", "from an earlier run")
     app = start("t.json")
-    press(app, "\tll7\r", "(changed)")
+    press(app, go.etch_process + "7\r", "(changed)")
     app.signal(each(:term, :hup))
     _ = app.wait_for_exit(10s)
     expect etch_time("t.unsaved-2.json") == 7 and read_file("t.json") is none
@@ -273,7 +274,7 @@ test "changes survive a signal, in a file of their own" with scenarios {
 test "an interruption leaves one copy of the changes, and says where" with scenarios {
   scenarios.run(main, autostart: false, () => {
     app = start("t.json")
-    press(app, "\tll7\r", "(changed)")
+    press(app, go.etch_process + "7\r", "(changed)")
     if each(false, true) {
       app.signal(each(:term, :hup, :int, :quit))
     } else {
@@ -290,7 +291,7 @@ test "a signal in the middle of editing keeps the last table that was shown, or 
     with scenarios {
   scenarios.run(main, autostart: false, () => {
     app = start("t.json")
-    press(app, "\tll7\r", "(changed)")
+    press(app, go.etch_process + "7\r", "(changed)")
     _ = tasks.all(
       () => for time in 8..=12 {
         app.type_text("{time}\r")
@@ -314,7 +315,7 @@ test "a signal in the middle of editing keeps the last table that was shown, or 
 test "changes that were saved, undone or discarded leave no copy" with scenarios {
   scenarios.run(main, autostart: false, () => {
     (keys, code) = each(("qy", 0), ("qn", 0), ("s\x03", 130), ("u\x03", 130))
-    expect exit_code(start("t.json"), "\tll7\r" + keys) == code
+    expect exit_code(start("t.json"), go.etch_process + "7\r" + keys) == code
     expect read_file("t.unsaved-1.json") is none
   })
 }
@@ -323,7 +324,7 @@ test "changes that can't be saved at an interruption are printed" with scenarios
   scenarios.run(main, autostart: false, () => {
     app = start("t.json")
     scenarios.main_host().edit_disk(disk => disk.free_bytes = 0)
-    expect exit_code(app, "\tll7\r\x03\x03") == 130
+    expect exit_code(app, go.etch_process + "7\r\x03\x03") == 130
     expect app.terminal_output().contains(`"process_ms": 7,`)
   })
 }

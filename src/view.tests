@@ -8,15 +8,12 @@ import ./report
 import ./route
 import ./samples { plan_of, random_plan, with_down }
 import ./screen_tests/driver {
-  foot_of, frame_after, lines_of, press, render, screen_after, screen_of, selected_after,
+  foot_of, frame_after, go_to, lines_of, press, render, screen_after, screen_of, selected_after,
   selected_in,
 }
+import ./screen_tests/go
+import ./screen_tests/keys { back_tab, down, end, right }
 import ./timetable { Timetable }
-
-const down = "\x1b[B"
-const right = "\x1b[C"
-const end = "\x1b[F"
-const back_tab = "\x1b[Z"
 
 test "the moves show their times, their waits and what each chamber then holds" {
   expect screen_after("").contains("""
@@ -98,87 +95,90 @@ test "the cursor moves by arrows or letters, and stops at the edges" {
 }
 
 test "Tab goes through the sheets" {
-  expect selected_after("\tll") == "60,000" and selected_after("\t\t") == "1,500"
+  expect selected_after(go.etch_process) == "60,000" and selected_after(go.in_to_etch) == "1,500"
   expect screen_after(back_tab).contains("Pick Place\n1,000 1,000")
 }
 
 test "the start row says what's carried over from the last cycle" {
-  expect screen_after("k", plan_of("Bo AB iA", [(1, 5, none), (2, 7, none)]))
+  expect screen_after(go.start_row, plan_of("Bo AB iA", [(1, 5, none), (2, 7, none)]))
     .contains("From the last cycle: A has 5 ms to go; B has waited 13 ms.")
 }
 
 test "typing a digit starts an edit, and the table is worked out again" {
-  expect screen_after("\tll7").contains("Etch process time: 7")
-  expect screen_after("\tll71s\r").contains("Cycle 80,000 ms for 1 wafer · 45.00 wafers/hour")
+  expect screen_after(go.etch_process + "7").contains("Etch process time: 7")
+  expect screen_after(go.etch_process + "71s\r")
+    .contains("Cycle 80,000 ms for 1 wafer · 45.00 wafers/hour")
 }
 
 test "Escape, or Enter on nothing, keeps the value" {
-  expect selected_after(each("\tlll5\x1b", "\tlll\r\r")) == "10,000"
+  expect selected_after(go.etch_max_wait + each("5\x1b", "\r\r")) == "10,000"
 }
 
 test "text that's refused stays, and the complaint goes at the next key" {
-  refused = screen_after("\tll1.5\r")
+  refused = screen_after(go.etch_process + "1.5\r")
   expect refused.contains("Type whole milliseconds") and refused.contains("process time: 1.5")
-  expect not screen_after("\tll1.5\rs").contains("Type whole")
-  expect selected_after("\tll1.5\rs\r") == "1,500"
+  expect not screen_after(go.etch_process + "1.5\rs").contains("Type whole")
+  expect selected_after(go.etch_process + "1.5\rs\r") == "1,500"
 }
 
 test "a comma in seconds is refused, and one in milliseconds isn't" {
-  rinse_limit = "\tjlll"
-  refused = screen_after(rinse_limit + each("1,250s\r", "1,250.5 s\r"))
+  refused = screen_after(go.rinse_max_wait + each("1,250s\r", "1,250.5 s\r"))
   expect refused.contains("Type whole milliseconds, as in 1500, or seconds, as in 1.5s.")
   expect refused.contains("Rinse 2 35,000 5,000")
-  expect selected_after(rinse_limit + each("1,250\r", "1,250 ms\r", "1.25s\r")) == "1,250"
-  expect selected_after(rinse_limit + "1250s\r") == "1,250,000"
+  expect selected_after(go.rinse_max_wait + each("1,250\r", "1,250 ms\r", "1.25s\r")) == "1,250"
+  expect selected_after(go.rinse_max_wait + "1250s\r") == "1,250,000"
 }
 
 test "letters go to the cell that's being typed, and aren't commands" {
-  expect screen_after("\t\rquench\r").contains("4 In quench")
+  expect screen_after(go.etch_name + "\rquench\r").contains("4 In quench")
 }
 
 test "each sheet's cells can be typed into, but not what's derived" {
-  expect screen_after("\rr\r").contains("Move 1: Rinse to Out skips step 3.")
-  expect screen_after("l\rin\r").contains("Move 1: nothing can be placed at In.")
-  expect screen_after("\tl2\r").contains("Etch 2 60,000")
-  expect screen_after("\tlll\rnone\r").contains("Etch 1 60,000 none")
-  expect screen_after("\t\t9\rn").contains("In · 9 2,000")
-  expect screen_after("\t\t\t8\rl9\r").contains("Pick Place\n8 9")
-  expect screen_after(each("ll5", "k\r", "\tllll5", "\t\th5")).contains("can't be typed into")
+  expect screen_after(go.move_1_from + "\rr\r").contains("Move 1: Rinse to Out skips step 3.")
+  expect screen_after(go.move_1_to + "\rin\r").contains("Move 1: nothing can be placed at In.")
+  expect screen_after(go.etch_step + "2\r").contains("Etch 2 60,000")
+  expect screen_after(go.etch_max_wait + "\rnone\r").contains("Etch 1 60,000 none")
+  expect screen_after(go.in_to_etch + "9\rn").contains("In · 9 2,000")
+  expect screen_after(go.pick_time + "8\rl9\r").contains("Pick Place\n8 9")
+
+  derived =
+    each(go.move_1_pick_at + "5", go.start_row + "\r", go.etch_waited + "5", go.in_to_in + "5")
+  expect screen_after(derived).contains("can't be typed into")
 }
 
 test "undo and redo go back to the cell that changed" {
-  expect selected_after("\tll7\r\tu") == "60,000" and selected_after("\tll7\r\tur") == "7"
+  expect selected_after(go.etch_process + "7\r\tu") == "60,000"
+    and selected_after(go.etch_process + "7\r\tur") == "7"
   expect screen_after("u").contains("nothing to undo")
-  expect screen_after("\tll7\ru8\rr").contains("nothing to redo")
+  expect screen_after(go.etch_process + "7\ru8\rr").contains("nothing to redo")
 }
 
-// These keys go to the example's trip from In to Rinse, which takes 2,000 ms each way.
-const in_to_rinse = "\t\tl"
-
+// The example's trip from In to Rinse takes 2,000 ms each way.
 fn there_and_back(keys: Str) -> (plan.Millis, plan.Millis) {
   var app = App.new(plan.example())
-  _ = press(edit app, in_to_rinse + keys)
+  _ = press(edit app, go.in_to_rinse + keys)
   (app.review.plan.travel[(:input, :chamber(1))], app.review.plan.travel[(:chamber(1), :input)])
 }
 
 test "correcting a travel time asks about the way back, and y changes both in one step" {
-  asked = screen_after(in_to_rinse + "9s\r")
+  asked = screen_after(go.in_to_rinse + "9s\r")
   expect asked.contains("Change the way back too?") and asked.contains("Rinse to In")
   expect asked.contains("takes 2,000 ms")
-  expect screen_after(in_to_rinse + "9s\ry").contains("76,000 ms for 1 wafer · 47.36 wafers/hour")
+  expect screen_after(go.in_to_rinse + "9s\ry")
+    .contains("76,000 ms for 1 wafer · 47.36 wafers/hour")
   expect there_and_back(each("9s\ry", "9s\ryur")) == (9_000, 9_000)
   expect there_and_back("9s\ryu") == (2_000, 2_000)
 }
 
 test "Escape at the question about the way back changes nothing" {
-  expect screen_after(in_to_rinse + "9s\r\x1b") == screen_after(in_to_rinse)
+  expect screen_after(go.in_to_rinse + "9s\r\x1b") == screen_after(go.in_to_rinse)
 }
 
 test "n leaves the way back, and nothing is asked if the two differ or the time is the same" {
   expect there_and_back("9s\rn") == (9_000, 2_000)
-  expect screen_after(in_to_rinse + "9s\rn").contains("Cycle 69,000 ms")
+  expect screen_after(go.in_to_rinse + "9s\rn").contains("Cycle 69,000 ms")
   expect there_and_back("9s\rn8s\r") == (8_000, 2_000)
-  expect not screen_after(in_to_rinse + "9s\rn8s\r" + each("", "h1.5s\r")).contains("way back")
+  expect not screen_after(go.in_to_rinse + "9s\rn8s\r" + each("", "h1.5s\r")).contains("way back")
 }
 
 // So few times are drawn that a trip often equals its way back, or what's typed for it.
@@ -198,7 +198,7 @@ test "trips that were equal differ only after n, and no time changes unless the 
   }
 
   var app = App.new(start)
-  app.switch_sheet(2)
+  _ = press(edit app, go.travel)
   for change in edits {
     ((row, column), (from, to)) = (cells[change.trip % 6], trips[change.trip % 6])
     app.move_cursor(row - app.cursor().row, column + 1 - app.cursor().column)
@@ -232,36 +232,41 @@ test "trips that were equal differ only after n, and no time changes unless the 
 
 test "no other letter or digit answers the question about the way back" {
   var app = App.new(plan.example())
-  asked = press(edit app, in_to_rinse + "9s\r").text()
+  asked = press(edit app, go.in_to_rinse + "9s\r").text()
   for key in "abcdefghijklmopqrstuvwxzABCDEFGHIJKLMNOPQRSTUVWXYZ0123456789".chars {
     expect press(edit app, "{key}").text() == asked and app.request is none
   }
 }
 
 test "a table can be built from nothing" {
-  chambers = "\taCVD\rll30s\r"
-  travel = "\thl2s\rf"
-  screen = screen_after(chambers + travel + "\t\taa", Plan {})
+  var app = App.new(Plan {})
+  _ = press(edit app, go.chambers + "aCVD\r")
+  go_to(edit app, :chambers, "CVD", "Process")
+  _ = press(edit app, "30s\r")
+  go_to(edit app, :travel, "In", "CVD")
+  _ = press(edit app, "2s\rf")
+  go_to(edit app, :moves, "", "From")  // The start row has no number.
+  screen = screen_of(press(edit app, "aa"))
   expect screen.contains("Cycle 36,000 ms for 1 wafer · 100.00 wafers/hour · paced by CVD")
 }
 
 test "Space steps through the stations" {
   expect selected_after(" ") == "Out" and selected_after("  ") == "In"
-  expect selected_after("l  ") == "Etch"
+  expect selected_after(go.move_1_to + "  ") == "Etch"
 }
 
 test "Space in any column of Chambers takes one out of service, even with no cycle time" {
-  screen = screen_after("\tj" + "l".repeat(each(0..6)) + " ")
+  screen = screen_after(go.rinse_name + "l".repeat(each(0..6)) + " ")
   expect screen.contains("No cycle time yet\n✗ Move 2: Rinse is out of service.")
   expect screen.contains("Etch 1 60,000 10,000\nRinse 2 35,000 5,000 down\nDry 3 20,000 none\n")
 }
 
 test "Space does nothing with no chambers, or in Travel, Handling or a derived cell of Moves" {
   (start, keys) = each(
-    (Plan {}, "\t"),
-    (plan.example(), "\t\t"),
-    (plan.example(), "\t\t\t"),
-    (plan.example(), "llllll"),
+    (Plan {}, go.chambers),
+    (plan.example(), go.travel),
+    (plan.example(), go.handling),
+    (plan.example(), go.move_1_etch),
   )
   expect screen_after(keys + " ", start) == screen_after(keys, start)
   expect screen_after(keys + " u", start).contains("nothing to undo")
@@ -270,7 +275,7 @@ test "Space does nothing with no chambers, or in Travel, Handling or a derived c
 test "Space changes just one chamber, and a second Space or an undo leaves no trace" (seed: u64) {
   start = random_plan(seed)
   var app = App.new(start)
-  app.switch_sheet(1)
+  _ = press(edit app, go.chambers)
   for chamber in start.chambers {
     before = press(edit app, "").text()
     for way_back in [" ", "u"] {
@@ -284,10 +289,19 @@ test "Space changes just one chamber, and a second Space or an undo leaves no tr
 }
 
 test "a chamber that's down can be edited or deleted, and a new one is in service" {
-  expect screen_after("\tjj ll7\r").contains("Dry 3 7 none down")
-  expect screen_after("\t \t9\ry").contains("From / To In Etch Rinse Dry Out\nIn · 9 2,000")
-  expect screen_after("\tjj a\r").contains("Dry 3 20,000 none down\nPM4 4 0 none\n")
-  expect not screen_after("\tj d").contains("down")
+  var dry_down = App.new(plan.example())
+  _ = press(edit dry_down, go.dry_name + " ")
+  go_to(edit dry_down, :chambers, "Dry", "Process")
+  expect screen_of(press(edit dry_down, "7\r")).contains("Dry 3 7 none down")
+
+  var etch_down = App.new(plan.example())
+  _ = press(edit etch_down, go.etch_name + " ")
+  go_to(edit etch_down, :travel, "In", "Etch")
+  expect screen_of(press(edit etch_down, "9\ry"))
+    .contains("From / To In Etch Rinse Dry Out\nIn · 9 2,000")
+
+  expect screen_after(go.dry_name + " a\r").contains("Dry 3 20,000 none down\nPM4 4 0 none\n")
+  expect not screen_after(go.rinse_name + " d").contains("down")
 }
 
 test "the help says how to take a chamber out of service" {
@@ -307,8 +321,9 @@ test "J and K reorder the moves, and stop at the ends" {
 
 test "deleting a move or a chamber can be undone" {
   expect screen_after("d").contains("Dry starts empty and ends full")
-  expect screen_after("\td").contains("Deleted Etch and 2 moves.")
-  expect screen_after("k\tddduuu") == screen_after("k\t")
+  expect screen_after(go.etch_name + "d").contains("Deleted Etch and 2 moves.")
+  expect screen_after(go.start_row + go.chambers + "ddduuu")
+    == screen_after(go.start_row + go.chambers)
 }
 
 test "no keys break the screen, and undo always leads back" (
@@ -344,7 +359,7 @@ test "? opens the help, and closes it" {
 }
 
 test "a short terminal shows the selected row under its headings" {
-  to_dry = "\t" + down + down
+  to_dry = go.chambers + down + down
   (keys, headings, row) = each(
     ("", "# From To", "1 Dry Out"),
     (end, "# From To", "4 In Etch"),
@@ -399,7 +414,7 @@ test "from 80 by 10 up, only a question or the help hides the selection, the cyc
 
 test "the question about the way back fits in the least terminal" {
   var app = App.new(plan.example())
-  screen = press(edit app, in_to_rinse + "9s\r", (80, 10)).text()
+  screen = press(edit app, go.in_to_rinse + "9s\r", (80, 10)).text()
   expect screen.contains(each("Change the way back too?", "Rinse to In takes 2,000 ms", "cancel"))
 }
 
@@ -496,7 +511,7 @@ test "the verdict, each figure and each mark on the screen agree with the timeta
 const not_a_time = "Type whole milliseconds, as in 1500, or seconds, as in 1.5s."
 
 // These keys set Rinse's process to 8s, and go to its Max wait.
-const quick_rinse = "\tjll8s\rl"
+const quick_rinse: Text = go.rinse_process + "8s\rl"
 
 test "a point that's typed straight onto a cell is part of the text" {
   var app = App.new(plan.example())
@@ -512,11 +527,11 @@ test "a point that's typed straight onto a cell is part of the text" {
 
 test "a sign or a point that's typed first is refused, on each kind of cell" {
   (cell, typed, refusal) = each(
-    ("\tlll", "-7s", not_a_time),
-    ("\tll", ",7s", not_a_time),
-    ("\t\t", "~2000", not_a_time),
-    ("\t\t\t", ".8s", not_a_time),
-    ("\tl", "-2", "A step is a whole number from 1 to 999,999,999."),
+    (go.etch_max_wait, "-7s", not_a_time),
+    (go.etch_process, ",7s", not_a_time),
+    (go.in_to_etch, "~2000", not_a_time),
+    (go.pick_time, ".8s", not_a_time),
+    (go.etch_step, "-2", "A step is a whole number from 1 to 999,999,999."),
   )
   expect screen_after(cell + typed + "\r").contains(refusal)
   expect screen_after(cell + typed + "\r\x1b") == screen_after(cell)
@@ -524,12 +539,19 @@ test "a sign or a point that's typed first is refused, on each kind of cell" {
 }
 
 test "a fraction of a second can be typed with its 0, after it was refused without" {
-  screen = screen_after("\t\t\t.8s\r\x1b0.8s\r")
+  screen = screen_after(go.pick_time + ".8s\r\x1b0.8s\r")
   expect screen.contains("Pick Place\n800 1,000") and screen.contains("Cycle 68,600 ms")
 }
 
 // The keys that go to one of the example's cells, for each kind that holds a time or a step.
-const number_cells: List<Text> = ["\tl", "\tjll", "\tjjlll", "\t\tjll", "\t\t\t", "\t\t\tl"]
+const number_cells: List<Text> = [
+  go.etch_step,
+  go.rinse_process,
+  go.dry_max_wait,
+  go.etch_to_dry,
+  go.pick_time,
+  go.place_time,
+]
 
 // Half of all numbers give ASCII, and the rest any other character that can be printed.
 fn printable(number: u16) -> Char? {
@@ -589,7 +611,7 @@ fn places_for_commands() -> List<App> {
     app.switch_sheet(1)
   }
 
-  for keys in ["?", "dq", in_to_rinse + "9s\r"] {
+  for keys in ["?", "dq", go.in_to_rinse + "9s\r"] {
     var asked = App.new(plan.example())
     _ = press(edit asked, keys)
     places.push(asked)
@@ -625,18 +647,26 @@ test "none can be typed straight onto a Max wait, and the moves stay" {
 
 test "o on a Max wait still asks for the orders, and n and y do nothing on other times" {
   var app = App.new(plan.example())
-  _ = press(edit app, "\tjlllo")
+  _ = press(edit app, go.rinse_max_wait + "o")
   expect app.mode is :choosing_order(_, _) and app.typed == ""
 
-  cell = each("\tl", "\tll", "\t\t", "\t\t\t")
+  cell = each(go.etch_step, go.etch_process, go.in_to_etch, go.pick_time)
   expect screen_after(cell + each("n", "N", "y")) == screen_after(cell)
 }
 
 test "a time or a step can be typed straight in as it's shown, and runs no command" (seed: u64) {
   start = random_plan(seed)
   var app = App.new(start)
-  (shown, column) = each((1, 1), (1, 2), (1, 3), (3, 0), (3, 1))
-  app.switch_sheet(shown)
+  (to_sheet, title) = each(
+    (go.chambers, "Step"),
+    (go.chambers, "Process"),
+    (go.chambers, "Max wait"),
+    (go.handling, "Pick"),
+    (go.handling, "Place"),
+  )
+  _ = press(edit app, to_sheet)
+  column =
+    app.sheet.grid(start).columns.find_where(one => one.title == title) else panic("no such column")
   app.move_cursor(0, column)
   for row in 0..app.sheet.grid(start).rows {
     value = app.sheet.cell(App.new(start).review, row, column).text
@@ -647,7 +677,7 @@ test "a time or a step can be typed straight in as it's shown, and runs no comma
 }
 
 test "a letter begins typing just if it's the n of none, on a Max wait" {
-  cell = each(number_cells + ["", "\t"])
+  cell = each(number_cells + [go.move_1_from, go.etch_name])
   for key in "bceginptvwyzBCEINOSWYZéñΝ日".chars {
     var app = App.new(plan.example())
     _ = press(edit app, "{cell}{key}")
@@ -661,15 +691,13 @@ fn with_names(etch: Str, rinse: Str = "Rinse") -> Plan {
   named
 }
 
-const etch_to_rinse = "\t\tjl"
-
 test "a travel time shows as it's typed, after the start of two long names" {
   rinse = each("PM2 megasonic rinse, north side", "PM2 megasonic rinse, north")
   var app = App.new(with_names("PM1 dielectric etch, north side", rinse))
-  expect foot_of(press(edit app, etch_to_rinse + "12500"))
+  expect foot_of(press(edit app, go.etch_to_rinse + "12500"))
     == "Travel from PM1 dielectric… to PM2 megasonic …: 12500"
   expect press(edit app, "\ry").text().contains("Cycle 80,000 ms")
-  expect foot_of(frame_after(etch_to_rinse + "12500")) == "Travel from Etch to Rinse: 12500"
+  expect foot_of(frame_after(go.etch_to_rinse + "12500")) == "Travel from Etch to Rinse: 12500"
 }
 
 test "a chamber's numbers show as they're typed, and its long name is kept whole" {
@@ -677,9 +705,11 @@ test "a chamber's numbers show as they're typed, and its long name is kept whole
     "PM1 dielectric etch, north side, behind the second load lock, left of the aligner",
     "PM1" + "誘電体エッチング装置".repeat(4),
   )
-  (cell, asked) = each(("l", "step"), ("ll", "process time"), ("lll", "max wait"))
+  (title, asked) = each(("Step", "step"), ("Process", "process time"), ("Max wait", "max wait"))
   var app = App.new(plan.example())
-  line = foot_of(press(edit app, "\t\r{name}\r{cell}999,999,999", (80, each(24, 10))))
+  _ = press(edit app, go.etch_name + "\r{name}\r")
+  go_to(edit app, :chambers, name, title)
+  line = foot_of(press(edit app, "999,999,999", (80, each(24, 10))))
   expect line.starts_with("PM1") and line.contains("… {asked}") and line.ends_with(": 999,999,999")
   _ = press(edit app, "\r")
   expect document.decode(document.encode(app.review.plan)).chambers[0].name == name
@@ -704,14 +734,14 @@ test "from 80 columns up, every prompt shows 30 typed characters, and what it as
   set_time_limit(120s)
   (one, two) = (random_name("PM1", lengths.0, seed), random_name("PM2", lengths.1, seed / 2))
   (cell, whole, kept) = each(
-    ("", "Move 1 from", "Move 1 from"),
-    ("\t", "Name", "Name"),
-    ("\tl", "{one} step", "PM1 step"),
-    ("\tll", "{one} process time", "PM1 process time"),
-    ("\tjlll", "{two} max wait (or none)", "PM2 max wait (or none)"),
-    ("\t\t", "Travel from In to {one}", "Travel from In to PM1"),
-    (etch_to_rinse, "Travel from {one} to {two}", "Travel from PM1 to PM2"),
-    ("\t\t\t", "Time to pick a wafer", "Time to pick a wafer"),
+    (go.move_1_from, "Move 1 from", "Move 1 from"),
+    (go.etch_name, "Name", "Name"),
+    (go.etch_step, "{one} step", "PM1 step"),
+    (go.etch_process, "{one} process time", "PM1 process time"),
+    (go.rinse_max_wait, "{two} max wait (or none)", "PM2 max wait (or none)"),
+    (go.in_to_etch, "Travel from In to {one}", "Travel from In to PM1"),
+    (go.etch_to_rinse, "Travel from {one} to {two}", "Travel from PM1 to PM2"),
+    (go.pick_time, "Time to pick a wafer", "Time to pick a wafer"),
   )
   var app = App.new(with_names(one, two))
   typed = "123456789012345678901234567890"
@@ -730,7 +760,7 @@ test "from 80 columns up, every prompt shows 30 typed characters, and what it as
 
 test "a time comes back into view when text that was too long is deleted, or the terminal grows" {
   var app = App.new(with_names("PM1".repeat(30))), session = ui.Session.new((each(20, 80), 24))
-  session.send_keys("\tll12500" + "0".repeat(60) + "\x7f".repeat(60))
+  session.send_keys(go.etch_process + "12500" + "0".repeat(60) + "\x7f".repeat(60))
   _ = render(edit session, edit app)
   session.resize((80, 24))
   frame = render(edit session, edit app)

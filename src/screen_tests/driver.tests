@@ -4,6 +4,7 @@ import extra/tui { Frame }
 import ../app { App }
 import ../listing
 import ../plan { Plan }
+import ../sheets { Sheet }
 import ../view
 
 // A search for orders is done as main would do it. Any other request is left in `app`.
@@ -21,6 +22,24 @@ pub fn press(edit app: App, keys: Str, size: (Int, Int) = (80, 24)) -> Frame {
   var session = ui.Session.new(size)
   session.send_keys(keys, uses_alt: false)
   render(edit session, edit app)
+}
+
+// Presses the keys that go from anywhere to a cell. A row is named by its first cell.
+pub fn go_to(edit app: App, sheet: Sheet, row_name: Str, column_title: Str) {
+  grid = sheet.grid(app.review.plan)
+  row_names = List.filled_by(grid.rows, at => sheet.cell(app.review, at, 0).text)
+  row = row_names.find_where(name => name.trim_prefix("!") == row_name) else panic("no such row")
+  column = grid.columns.find_where(one => one.title == column_title) else panic("no such column")
+  tabs = "\t".repeat((Int(sheet) - Int(app.sheet)).floor_mod(Sheet.all.size))
+  from = app.cursor_in(sheet)
+  _ = press(
+    edit app,
+    tabs + steps(row - from.row, "k", "j") + steps(column - from.column, "h", "l"),
+  )
+}
+
+fn steps(count: Int, back: Str, forward: Str) -> Text {
+  if count < 0 { back.repeat(-count) } else { forward.repeat(count) }
 }
 
 // Makes each run of spaces one, and drops those at the ends.
