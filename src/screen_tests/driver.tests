@@ -7,6 +7,10 @@ import ../plan { Plan }
 import ../sheets { Sheet }
 import ../view
 
+// The sizes of terminal that tests draw, from the least that the program supports.
+pub type Columns = Int where 80 <= it <= 130
+pub type Rows = Int where 10 <= it <= 30
+
 // A search for orders is done as main would do it. Any other request is left in `app`.
 pub fn render(edit session: ui.Session, edit app: App) -> Frame {
   session.render((edit provider) => with ui.View = edit provider {
