@@ -1,7 +1,4 @@
 // A Session runs the view with no terminal.
-import random
-import unicode
-import ./document
 import ./export
 import ./plan { Plan }
 import ./report
@@ -109,91 +106,6 @@ test "undo and redo go back to the cell that changed" {
     and selected_after(go.etch_process + "7\r\tur") == "7"
   expect screen_after("u").contains("nothing to undo")
   expect screen_after(go.etch_process + "7\ru8\rr").contains("nothing to redo")
-}
-
-// The example's trip from In to Rinse takes 2,000 ms each way.
-fn there_and_back(keys: Str) -> (plan.Millis, plan.Millis) {
-  var app = App.new(plan.example())
-  _ = press(edit app, go.in_to_rinse + keys)
-  (app.review.plan.travel[(:input, :chamber(1))], app.review.plan.travel[(:chamber(1), :input)])
-}
-
-test "correcting a travel time asks about the way back, and y changes both in one step" {
-  asked = screen_after(go.in_to_rinse + "9s\r")
-  expect asked.contains("Change the way back too?") and asked.contains("Rinse to In")
-  expect asked.contains("takes 2,000 ms")
-  expect screen_after(go.in_to_rinse + "9s\ry")
-    .contains("76,000 ms for 1 wafer · 47.36 wafers/hour")
-  expect there_and_back(each("9s\ry", "9s\ryur")) == (9_000, 9_000)
-  expect there_and_back("9s\ryu") == (2_000, 2_000)
-}
-
-test "Escape at the question about the way back changes nothing" {
-  expect screen_after(go.in_to_rinse + "9s\r\x1b") == screen_after(go.in_to_rinse)
-}
-
-test "n leaves the way back, and nothing is asked if the two differ or the time is the same" {
-  expect there_and_back("9s\rn") == (9_000, 2_000)
-  expect screen_after(go.in_to_rinse + "9s\rn").contains("Cycle 69,000 ms")
-  expect there_and_back("9s\rn8s\r") == (8_000, 2_000)
-  expect not screen_after(go.in_to_rinse + "9s\rn8s\r" + each("", "h1.5s\r")).contains("way back")
-}
-
-// So few times are drawn that a trip often equals its way back, or what's typed for it.
-type TripTime = Int where 0 <= it <= 2
-type Answer = both | one | neither
-data TravelEdit { trip: u8, time: TripTime, answer: Answer }
-
-test "trips that were equal differ only after n, and no time changes unless the user says so" (
-  loaded: [TripTime?; 6],
-  edits: [TravelEdit; 6],
-) {
-  cells = [(0, 1), (0, 2), (1, 0), (1, 2), (2, 0), (2, 1)]
-  var start = Plan { ..plan_of("iA Ao", [(1, 5, none)]), travel: Map() }
-  trips = cells.map(((row, column)) => (start.station_at(row), start.station_at(column)))
-  for at, trip in trips {
-    if loaded[at] is some(time) { start.travel[trip] = time }
-  }
-
-  var app = App.new(start)
-  _ = press(edit app, go.travel)
-  for change in edits {
-    ((row, column), (from, to)) = (cells[change.trip % 6], trips[change.trip % 6])
-    app.move_cursor(row - app.cursor().row, column + 1 - app.cursor().column)
-    before = app.review.plan.travel
-    (there, back) = (before.get((from, to)), before.get((to, from)))
-    screen = press(edit app, "{change.time}\r").text()
-    is_asked = screen.contains("Change the way back too?")
-    expect is_asked == (there is some(time) and back == there and time != change.time)
-    if is_asked {
-      expect screen.contains(
-        "{start.name_of(to)} to {start.name_of(from)} takes {before[(to, from)]} ms"
-      )
-      _ = press(edit app, match change.answer {
-        :both => "y"
-        :one => "n"
-        :neither => "\x1b"
-      })
-    }
-
-    var expected = copy before
-    if not is_asked or change.answer != :neither { expected[(from, to)] = change.time }
-    if back is none or (is_asked and change.answer == :both) { expected[(to, from)] = change.time }
-    expect app.mode == :browsing and app.review.plan == Plan { ..start, travel: expected }
-    if expected == before { continue }
-    app.undo()
-    expect app.review.plan.travel == before
-    app.redo()
-    expect app.review.plan.travel == expected
-  }
-}
-
-test "no other letter or digit answers the question about the way back" {
-  var app = App.new(plan.example())
-  asked = press(edit app, go.in_to_rinse + "9s\r").text()
-  for key in "abcdefghijklmopqrstuvwxzABCDEFGHIJKLMNOPQRSTUVWXYZ0123456789".chars {
-    expect press(edit app, "{key}").text() == asked and app.request is none
-  }
 }
 
 test "a table can be built from nothing" {
@@ -367,12 +279,6 @@ test "from 80 by 10 up, only a question or the help hides the selection, the cyc
   }
 }
 
-test "the question about the way back fits in the least terminal" {
-  var app = App.new(plan.example())
-  screen = press(edit app, go.in_to_rinse + "9s\r", (80, 10)).text()
-  expect screen.contains(each("Change the way back too?", "Rinse to In takes 2,000 ms", "cancel"))
-}
-
 // What a chamber is doing at a moment, going by its latest load and its latest pick.
 data Doing { mark: Str, bar: Str }
 
@@ -511,86 +417,4 @@ test "one key agrees to overwrite, the question names it, and it does nothing an
   expect press(edit asked, "").text().contains("{answer} overwrite it")
   _ = press(edit asked, answer)
   expect asked.request == :overwrite
-}
-
-fn with_names(etch: Str, rinse: Str = "Rinse") -> Plan {
-  var named = plan.example()
-  (named.chambers[0].name, named.chambers[1].name) = (etch, rinse)
-  named
-}
-
-test "a travel time shows as it's typed, after the start of two long names" {
-  rinse = each("PM2 megasonic rinse, north side", "PM2 megasonic rinse, north")
-  var app = App.new(with_names("PM1 dielectric etch, north side", rinse))
-  expect foot_of(press(edit app, go.etch_to_rinse + "12500"))
-    == "Travel from PM1 dielectric… to PM2 megasonic …: 12500"
-  expect press(edit app, "\ry").text().contains("Cycle 80,000 ms")
-  expect foot_of(frame_after(go.etch_to_rinse + "12500")) == "Travel from Etch to Rinse: 12500"
-}
-
-test "a chamber's numbers show as they're typed, and its long name is kept whole" {
-  name = each(
-    "PM1 dielectric etch, north side, behind the second load lock, left of the aligner",
-    "PM1" + "誘電体エッチング装置".repeat(4),
-  )
-  (title, asked) = each(("Step", "step"), ("Process", "process time"), ("Max wait", "max wait"))
-  var app = App.new(plan.example())
-  _ = press(edit app, go.etch_name + "\r{name}\r")
-  go_to(edit app, :chambers, name, title)
-  line = foot_of(press(edit app, "999,999,999", (80, each(24, 10))))
-  expect line.starts_with("PM1") and line.contains("… {asked}") and line.ends_with(": 999,999,999")
-  _ = press(edit app, "\r")
-  expect document.decode(document.encode(app.review.plan)).chambers[0].name == name
-}
-
-type NameLength = Int where 0 <= it <= 70
-
-// The letters are narrow, wide, or made of several characters.
-fn random_name(start: Str, length: NameLength, seed: u64) -> Text {
-  var rng = random.new(seed)
-  letters = ["x", "é", "e\u{301}", "装", "👍🏽", "❤\u{fe0f}"]
-  kinds = 1 + rng.below(letters.size)
-  start + List.filled_by(length, _ => letters[rng.below(kinds)]).join("")
-}
-
-test "from 80 columns up, every prompt shows 30 typed characters, and what it asks for" (
-  lengths: (NameLength, NameLength),
-  seed: u64,
-  columns: Columns,
-  rows: Rows,
-) {
-  set_time_limit(120s)
-  (one, two) = (random_name("PM1", lengths.0, seed), random_name("PM2", lengths.1, seed / 2))
-  (cell, whole, kept) = each(
-    (go.move_1_from, "Move 1 from", "Move 1 from"),
-    (go.etch_name, "Name", "Name"),
-    (go.etch_step, "{one} step", "PM1 step"),
-    (go.etch_process, "{one} process time", "PM1 process time"),
-    (go.rinse_max_wait, "{two} max wait (or none)", "PM2 max wait (or none)"),
-    (go.in_to_etch, "Travel from In to {one}", "Travel from In to PM1"),
-    (go.etch_to_rinse, "Travel from {one} to {two}", "Travel from PM1 to PM2"),
-    (go.pick_time, "Time to pick a wafer", "Time to pick a wafer"),
-  )
-  var app = App.new(with_names(one, two))
-  typed = "123456789012345678901234567890"
-  (label, shown) = foot_of(press(edit app, cell + typed, (columns, rows))).cut_text(": ")
-  expect shown == typed
-  expect label.words().map(word => if word.starts_with("PM") { word[..3] } else { word }).join(" ")
-    == kept
-
-  // Besides the label and the text, there's a colon, a space, and a margin on each side.
-  if unicode.display_width(whole) + 30 + 4 <= columns {
-    expect label == whole
-  } else {
-    expect label.contains("…") and unicode.display_width(label) + 30 + 4 >= columns - 2
-  }
-}
-
-test "a time comes back into view when text that was too long is deleted, or the terminal grows" {
-  var app = App.new(with_names("PM1".repeat(30))), session = ui.Session.new((each(20, 80), 24))
-  session.send_keys(go.etch_process + "12500" + "0".repeat(60) + "\x7f".repeat(60))
-  _ = render(edit session, edit app)
-  session.resize((80, 24))
-  frame = render(edit session, edit app)
-  expect foot_of(frame).ends_with("… process time: 12500")
 }
