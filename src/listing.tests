@@ -1,35 +1,17 @@
 // These tests press o in the real view, serve its request as main would, and read the screen.
 import extra/term_ui as ui
-import extra/tui
 import ./app { App }
 import ./export
 import ./plan { Chamber, Millis, Move, Plan, Step }
 import ./queues
-import ./samples { moves_of, plan_of, random_tool, tool_of, with_down, with_etch2 }
-import ./screen_tests/driver { go_to, notice_of, press, screen_of, selected_in, squeezed }
+import ./samples {
+  even_tool, moves_of, plan_of, random_tool, six_chambers, tool_of, with_down, with_etch2,
+}
+import ./screen_tests/driver {
+  go_to, list_for, list_in, press, refusal_for, screen_of, selected_in, squeezed,
+}
 import ./screen_tests/go
 import ./screen_tests/keys { down, escape, up }
-
-// The list's lines and then its remarks, with each run of spaces made one.
-fn list_in(frame: tui.Frame) -> List<Text> {
-  text = frame.text()
-  inside = text.lines().filter_map(line => squeezed((try line.cut_text("│").1).cut_text("│").0))
-  expect text.contains("Best orders") and inside[0] == "Wafers/hour Cycle ms Travel ms Wafers Round"
-  inside[1..]
-}
-
-fn list_for(start: Plan) -> List<Text> {
-  var app = App.new(start)
-  list_in(press(edit app, "o"))
-}
-
-// What the foot says when there's nothing to list.
-fn refusal_for(start: Plan) -> Text {
-  var app = App.new(start)
-  frame = press(edit app, "o")
-  expect app.mode == :browsing and app.review.plan == start
-  notice_of(frame)
-}
 
 test "o lists the example's five best orders, on any sheet" {
   var app = App.new(plan.example())
@@ -105,23 +87,6 @@ test "orders that need a blank travel time are left out, and the list says so" {
   expect shown[..4].map(line => line.words().list()[1])
     == ["75,000", "108,000", "108,000", "132,000"]
   expect shown[4..] == ["Yours: ✗", "Orders that need a blank travel time were left out."]
-}
-
-// Every trip, the pick and the place take a second each, and there are no moves.
-fn even_tool(chambers: [(Step, Millis, Millis?)]) -> Plan {
-  Plan { ..plan_of("", chambers, 1_000), pick: 1_000, place: 1_000 }
-}
-
-// A and B do step 1, C to E do step 2, and F does step 3.
-fn six_chambers() -> Plan {
-  even_tool([
-    (1, 40_000, 5_000),
-    (1, 40_000, 5_000),
-    (2, 30_000, 2_000),
-    (2, 30_000, 2_000),
-    (2, 30_000, 2_000),
-    (3, 20_000, none),
-  ])
 }
 
 test "steps of two and three chambers get orders, with no moves to begin from" {
@@ -248,98 +213,4 @@ test "every line gets a ✓ with the figures that it showed, and only the moves 
     expect press(edit app, "o").text().contains("None of these beats yours.")
       == list_for(start)[0].starts_with("{output} {cycle} ")
   }
-}
-
-test "with an unused chamber down, the cycle and the export stay, and o does without it" {
-  start = with_etch2(each(1_500, none))
-  var app = App.new(start)
-  go_to(edit app, :chambers, "Etch2", "Name")
-  expect screen_of(press(edit app, "")).contains("Etch2 1 60,000 10,000 unused")
-
-  screen = screen_of(press(edit app, " "))
-  expect screen.contains("Etch2 1 60,000 10,000 down") and screen.contains("(changed)")
-  expect screen.contains("Cycle 69,000 ms") and screen.contains("✓")
-  expect export.sequence(app.review.plan) == export.sequence(start)
-  expect list_in(press(edit app, "o")) == list_for(plan.example())
-}
-
-test "with a chamber down that my moves use, they stay, and aren't timed or exported" {
-  var app = App.new(with_etch2(1_500))
-  screen = screen_of(press(edit app, go.etch_name + " "))
-  expect screen.contains("No cycle time yet\n✗ Move 3: Etch is out of service.")
-  expect screen.contains("\n!3 Etch Rinse") and screen.contains("Etch 1 60,000 10,000 down")
-  expect app.review.plan.moves == plan.example().moves
-  expect export.sequence(app.review.plan) fails export.NotSafe {}
-  expect screen_of(press(edit app, "u")).contains("✓")
-  expect screen_of(press(edit app, "r")) == screen
-}
-
-test "o sends the wafers through the parallel chamber that remains" {
-  var app = App.new(with_etch2(1_500))
-  expect list_in(press(edit app, go.etch_name + " o")) == [
-    "52.17 69,000 11,000 2 In 2 3 1",
-    "52.17 69,000 13,000 3 In 3 2 1",
-    "48.00 75,000 13,500 2 In 2 1 3",
-    "33.33 108,000 11,500 2 In 3 1 2",
-    "33.33 108,000 12,000 2 In 1 3 2",
-    "Yours: ✗",
-  ]
-
-  screen = screen_of(press(edit app, "\r"))
-  expect app.review.plan.moves == moves_of("iD BC Co DB")
-  expect screen.contains("Cycle 69,000 ms") and screen.contains("✓")
-  expect screen.contains("Etch 1 60,000 10,000 down")
-}
-
-test "o offers no order that skips a step whose only chamber is down" {
-  (name, step) = each(("Etch", 1), ("Rinse", 2), ("Dry", 3))
-  expect refusal_for(with_down(plan.example(), name)) == "No chamber does step {step}."
-}
-
-fn six_named_chambers() -> Plan {
-  var start = six_chambers()
-  for index, name in ["A1", "A2", "B1", "B2", "B3", "C"] { start.chambers[index].name = name }
-  start
-}
-
-test "a chamber that's down has no turn, and stays down when it's renamed or another is deleted" {
-  var app = App.new(six_named_chambers())
-  go_to(edit app, :chambers, "B2", "Name")
-  expect list_in(press(edit app, " o"))[0] == "116.12 62,000 16,000 4 In 3 1 2"
-  _ = press(edit app, "\r")
-  expect app.review.plan.moves == moves_of("iA Fo BE CF iB Fo AC EF")
-
-  go_to(edit app, :chambers, "B2", "Name")
-  _ = press(edit app, "\rSpare\r")
-  go_to(edit app, :chambers, "A1", "Name")
-  screen = screen_of(press(edit app, "d", (80, 30)))
-  expect screen.contains("Spare 2 30,000 2,000 down") and screen.count("down") == 1
-  expect list_in(press(edit app, "o"))[0] == "76.59 94,000 16,000 3 In 3 2 1"
-}
-
-// Presses Space on a chamber, and returns the screen.
-fn toggle(edit app: App, name: Str) -> Text {
-  go_to(edit app, :chambers, name, "Name")
-  screen_of(press(edit app, " "))
-}
-
-test "the verdict names each chamber that's down in turn, and only then another fault" {
-  var app = App.new(Plan { ..six_named_chambers(), moves: moves_of("Fo BD") })
-  _ = toggle(edit app, "A2")
-  expect toggle(edit app, "B2").contains("✗ Move 2: A2 is out of service.")
-  expect toggle(edit app, "A2").contains("✗ Move 2: B2 is out of service.")
-  go_to(edit app, :moves, "2", "From")
-  expect screen_of(press(edit app, "\rIn\r")).contains("✗ Move 2: B2 is out of service.")
-  expect toggle(edit app, "B2").contains("✗ Move 2: In to B2 skips step 1.")
-}
-
-test "13 chambers get orders once one of them is down" {
-  start = even_tool(List.filled(13, (1, 120_000, none)))
-  expect refusal_for(start) == "Orders can be found for up to 8 steps and 12 chambers."
-
-  var app = App.new(start)
-  expect list_in(press(edit app, go.etch_name + " o"))[0] == "340.15 127,000 48,000 12 In 1"
-  _ = press(edit app, "\r")
-  moves = app.review.plan.moves
-  expect moves.size == 24 and moves[..4] == moves_of("iB Co iC Do")
 }

@@ -185,6 +185,23 @@ pub fn tool_of(counts: [Int]) -> Plan {
   plan_of("", chambers)
 }
 
+// Every trip, the pick and the place take a second each, and there are no moves.
+pub fn even_tool(chambers: [(Step, Millis, Millis?)]) -> Plan {
+  Plan { ..plan_of("", chambers, 1_000), pick: 1_000, place: 1_000 }
+}
+
+// A and B do step 1, C to E do step 2, and F does step 3.
+pub fn six_chambers() -> Plan {
+  even_tool([
+    (1, 40_000, 5_000),
+    (1, 40_000, 5_000),
+    (2, 30_000, 2_000),
+    (2, 30_000, 2_000),
+    (2, 30_000, 2_000),
+    (3, 20_000, none),
+  ])
+}
+
 // A tool with no moves. Its times are often so alike that orders tie, and some may be 0 or blank.
 // Chambers may be down, but never all of a step's.
 pub fn random_tool(seed: u64) -> Plan {

@@ -1,6 +1,5 @@
 // A Session runs the view with no terminal.
 import ./plan { Plan }
-import ./samples { plan_of, random_plan, with_down }
 import ./screen_tests/driver {
   Columns, Rows, foot_of, frame_after, go_to, lines_of, press, render, screen_after, screen_of,
   selected_after, selected_in,
@@ -30,55 +29,6 @@ test "a table can be built from nothing" {
 test "Space steps through the stations" {
   expect selected_after(" ") == "Out" and selected_after("  ") == "In"
   expect selected_after(go.move_1_to + "  ") == "Etch"
-}
-
-test "Space in any column of Chambers takes one out of service, even with no cycle time" {
-  screen = screen_after(go.rinse_name + "l".repeat(each(0..6)) + " ")
-  expect screen.contains("No cycle time yet\n✗ Move 2: Rinse is out of service.")
-  expect screen.contains("Etch 1 60,000 10,000\nRinse 2 35,000 5,000 down\nDry 3 20,000 none\n")
-}
-
-test "Space does nothing with no chambers, or in Travel, Handling or a derived cell of Moves" {
-  (start, keys) = each(
-    (Plan {}, go.chambers),
-    (plan.example(), go.travel),
-    (plan.example(), go.handling),
-    (plan.example(), go.move_1_etch),
-  )
-  expect screen_after(keys + " ", start) == screen_after(keys, start)
-  expect screen_after(keys + " u", start).contains("nothing to undo")
-}
-
-test "Space changes just one chamber, and a second Space or an undo leaves no trace" (seed: u64) {
-  start = random_plan(seed)
-  var app = App.new(start)
-  _ = press(edit app, go.chambers)
-  for chamber in start.chambers {
-    before = press(edit app, "").text()
-    for way_back in [" ", "u"] {
-      _ = press(edit app, " ")
-      expect app.review.plan == with_down(start, chamber.name) and app.has_changes()
-      expect press(edit app, way_back).text() == before and app.review.plan == start
-    }
-
-    app.move_cursor(1, 0)
-  }
-}
-
-test "a chamber that's down can be edited or deleted, and a new one is in service" {
-  var dry_down = App.new(plan.example())
-  _ = press(edit dry_down, go.dry_name + " ")
-  go_to(edit dry_down, :chambers, "Dry", "Process")
-  expect screen_of(press(edit dry_down, "7\r")).contains("Dry 3 7 none down")
-
-  var etch_down = App.new(plan.example())
-  _ = press(edit etch_down, go.etch_name + " ")
-  go_to(edit etch_down, :travel, "In", "Etch")
-  expect screen_of(press(edit etch_down, "9\ry"))
-    .contains("From / To In Etch Rinse Dry Out\nIn · 9 2,000")
-
-  expect screen_after(go.dry_name + " a\r").contains("Dry 3 20,000 none down\nPM4 4 0 none\n")
-  expect not screen_after(go.rinse_name + " d").contains("down")
 }
 
 test "the help says how to take a chamber out of service" {

@@ -67,3 +67,21 @@ pub fn screen_after(keys: Str, start: Plan = plan.example()) -> Text {
 }
 
 pub fn selected_after(keys: Str) -> Text { selected_in(frame_after(keys)) }
+
+// The lines in the list of orders, and then its remarks.
+pub fn list_in(frame: Frame) -> List<Text> {
+  text = frame.text()
+  inside = text.lines().filter_map(line => squeezed((try line.cut_text("│").1).cut_text("│").0))
+  expect text.contains("Best orders") and inside[0] == "Wafers/hour Cycle ms Travel ms Wafers Round"
+  inside[1..]
+}
+
+pub fn list_for(start: Plan) -> List<Text> { list_in(frame_after("o", start)) }
+
+// What the foot says when o has nothing to list.
+pub fn refusal_for(start: Plan) -> Text {
+  var app = App.new(start)
+  frame = press(edit app, "o")
+  expect app.mode == :browsing and app.review.plan == start
+  notice_of(frame)
+}
