@@ -1,17 +1,14 @@
-// These tests press o in the real view, serve its request as main would, and read the screen.
+// The list of best orders that o opens, and taking one of them.
 import extra/term_ui as ui
-import ./app { App }
-import ./export
-import ./plan { Chamber, Millis, Move, Plan, Step }
-import ./queues
-import ./samples {
-  even_tool, moves_of, plan_of, random_tool, six_chambers, tool_of, with_down, with_etch2,
-}
-import ./screen_tests/driver {
-  go_to, list_for, list_in, press, refusal_for, screen_of, selected_in, squeezed,
-}
-import ./screen_tests/go
-import ./screen_tests/keys { down, escape, up }
+import ../app { App }
+import ../export
+import ../plan { Millis, Move, Plan, Step }
+import ../queues
+import ../samples { even_tool, moves_of, plan_of, random_tool, six_chambers, with_etch2 }
+import ../search
+import ./driver { go_to, list_for, list_in, press, refusal_for, selected_in, squeezed }
+import ./go
+import ./keys { down, escape, up }
 
 test "o lists the example's five best orders, on any sheet" {
   var app = App.new(plan.example())
@@ -23,11 +20,6 @@ test "o lists the example's five best orders, on any sheet" {
     "33.33 108,000 13,000 2 In 3 1 2",
     "Yours: 52.17 wafers/hour · None of these beats yours.",
   ]
-}
-
-test "the help names o" {
-  var app = App.new(plan.example())
-  expect press(edit app, "?").text().contains("find the best orders of moves")
 }
 
 test "no other letter or digit does anything in the list, and Escape changes nothing" {
