@@ -44,6 +44,12 @@ fn link(at: Path, target: Path) {
   })
 }
 
+fn hard_link(at: Path, target: Path) {
+  scenarios.main_host().edit_disk(disk => with Fs, Disk, FileInfo, FileControl = edit disk {
+    file_details.make_hard_link(target, at) catch _ { panic("the name is free") }
+  })
+}
+
 test "a table that's saved is there the next time" with scenarios {
   scenarios.run(main, autostart: false, () => {
     first = start("")
@@ -119,6 +125,16 @@ test "quitting with changes asks first" with scenarios {
   })
 }
 
+test "q closes the help, and only a second q quits" with scenarios {
+  scenarios.run(main, autostart: false, () => {
+    app = start("")
+    press(app, "?", "Help (Esc closes it)")
+    expect exit_code(app, "q") is none
+    expect screen(app).contains("[Moves]") and not screen(app).contains("Help")
+    expect exit_code(app, "q") == 0
+  })
+}
+
 test "of two copies that save at once, one is told, and may then overwrite" with scenarios {
   scenarios.run(main, autostart: false, () => {
     apps = [start("t.json"), start("t.json")]
@@ -175,6 +191,24 @@ test "looking for orders straight after a save doesn't overwrite another version
   })
 }
 
+test "a save doesn't ask if the file has gone, or has been changed to just this table"
+    with scenarios {
+  scenarios.run(main, autostart: false, () => {
+    app = start("")
+    press(app, "s", "Saved moves.json.")
+    saved = read_file("moves.json") else panic("it was saved")
+    scenarios.remove_file("moves.json")
+    app.type_text("s")
+    expect becomes_true(5s, () => read_file("moves.json") == saved)
+    press(app, "", "Saved moves.json.")
+
+    write_file("moves.json", saved.replace("60000", "61000"))
+    press(app, go.etch_process + "61s\r", "(changed)")
+    press(app, "s", "Saved moves.json.")
+    expect etch_time("moves.json") == 61_000 and exit_code(app, "q") == 0
+  })
+}
+
 test "a save that fails doesn't quit" with scenarios {
   scenarios.run(main, autostart: false, () => {
     app = start("t.json")
@@ -226,6 +260,34 @@ test "an export never replaces the table" with scenarios {
     press(app, "s", "Saved")
     press(app, "x", "would replace the table")
     expect etch_time("t.json") == 60_000 and exit_code(app, "q") == 0
+  })
+}
+
+test "an export doesn't replace the table by way of a hard link" with scenarios {
+  scenarios.run(main, autostart: false, () => {
+    app = start("--export twin.csv")
+    press(app, "s", "Saved moves.json.")
+    hard_link("twin.csv", "moves.json")
+    press(app, "x", "Not exported: that would replace the table's own file.")
+    expect read_file("moves.json") == document.encode(plan.example()) and exit_code(app, "q") == 0
+    scenarios.main_host().edit_disk(disk => with Fs, Disk, FileInfo, FileControl = edit disk {
+      is_linked = io.is_same_file("twin.csv", "moves.json") catch _ { panic("both can be read") }
+      expect is_linked
+    })
+  })
+}
+
+test "a link at the default export's name is neither followed nor replaced" with scenarios {
+  scenarios.run(main, autostart: false, () => {
+    write_file("other.csv", "")
+    link("moves.cycle.csv", "other.csv")
+    app = start("")
+    press(app, "x", "Not exported:")
+    expect read_file("other.csv") == "" and exit_code(app, "q") == 0
+    scenarios.main_host().edit_disk(disk => with Fs, Disk, FileInfo, FileControl = edit disk {
+      target = file_details.link_target("moves.cycle.csv") catch _ { panic("it's still a link") }
+      expect target == "other.csv".bytes
+    })
   })
 }
 

@@ -8,11 +8,31 @@ import ./driver {
   Columns, Rows, lines_of, press, render, screen_after, screen_of, selected_after, selected_in,
 }
 import ./go
-import ./keys { back_tab, down, end, right }
+import ./keys { back_tab, down, end, home, page_down, page_up, right }
 
 test "the cursor moves by arrows or letters, and stops at the edges" {
   expect selected_after("") == "Dry" and selected_after(down + right) == "Dry"
   expect selected_after("jjjjjjhh") == "In" and selected_after(end + "k") == "Etch"
+}
+
+test "Home goes to the start row, and Page Down and Page Up go ten rows or to the edge" {
+  var app = App.new(plan.example())
+  _ = press(edit app, end + "a".repeat(20))
+  expect app.review.plan.moves.size == 24
+  expect selected_in(press(edit app, home)) == "start"
+  for (key, move) in [
+    (page_down, 10),
+    (page_down, 20),
+    (page_down, 24),
+    (page_up, 14),
+    (page_up, 4),
+  ] {
+    frame = press(edit app, key)
+    check_in_view(app, frame)
+    expect app.sheet.cell(app.review, app.cursor().row, 0).text.trim_prefix("!") == "{move}"
+  }
+
+  expect selected_in(press(edit app, page_up)) == "start"
 }
 
 test "Tab goes through the sheets" {

@@ -2,7 +2,9 @@
 import extra/term_ui as ui
 import ../app { App }
 import ../plan { Plan }
-import ./driver { go_to, press, render, screen_after, screen_of, selected_after }
+import ./driver {
+  frame_after, go_to, notice_of, press, render, screen_after, screen_of, selected_after,
+}
 import ./go
 
 test "a table can be built from nothing" {
@@ -32,6 +34,19 @@ test "deleting a move or a chamber can be undone" {
   expect screen_after(go.etch_name + "d").contains("Deleted Etch and 2 moves.")
   expect screen_after(go.start_row + go.chambers + "ddduuu")
     == screen_after(go.start_row + go.chambers)
+}
+
+test "a, d and f say why they do nothing where they don't apply, and leave the table as it was" {
+  (keys, refusal) = each(
+    (go.travel + "a", "Rows are added in Moves or in Chambers."),
+    (go.handling + "a", "Rows are added in Moves or in Chambers."),
+    (go.travel + "d", "Only a move or a chamber can be deleted."),
+    (go.handling + "d", "Only a move or a chamber can be deleted."),
+    (go.start_row + "d", "Only a move or a chamber can be deleted."),
+    (go.in_to_in + "f", "Select a travel time to copy to the empty cells."),
+  )
+  frame = frame_after(keys)
+  expect notice_of(frame) == refusal and not frame.text().contains("(changed)")
 }
 
 test "undo and redo go back to the cell that changed" {

@@ -5,8 +5,9 @@ import extra/term_ui as ui
 import ../app { App }
 import ../document
 import ../plan { Plan }
-import ./driver { Columns, Rows, foot_of, frame_after, go_to, press, render }
+import ./driver { Columns, Rows, foot_of, frame_after, go_to, press, render, screen_of }
 import ./go
+import ./keys { escape }
 
 fn with_names(etch: Str, rinse: Str = "Rinse") -> Plan {
   var named = plan.example()
@@ -21,6 +22,23 @@ test "a travel time shows as it's typed, after the start of two long names" {
     == "Travel from PM1 dielectric… to PM2 megasonic …: 12500"
   expect press(edit app, "\ry").text().contains("Cycle 80,000 ms")
   expect foot_of(frame_after(go.etch_to_rinse + "12500")) == "Travel from Etch to Rinse: 12500"
+}
+
+test "one long name is cut to 28 columns on the sheets, and to the room that's left in a prompt" {
+  name = "PM1 dielectric etch, north side"
+  var app = App.new(plan.example())
+  screen = screen_of(press(edit app, go.etch_name + "\r{name}\r"))
+  expect screen.contains("\nPM1 dielectric etch, north … 1 60,000")
+  expect screen.contains("\n3 PM1 dielectric etch, north … Rinse")
+  expect screen.contains("\n4 In PM1 dielectric etch, north … 65,500")
+
+  go_to(edit app, :travel, "In", name)
+  expect foot_of(press(edit app, "12500"))
+    == "Travel from In to PM1 dielectric etch, north …: 12500"
+
+  _ = press(edit app, escape)
+  go_to(edit app, :travel, name, "Rinse")
+  expect foot_of(press(edit app, "7")) == "Travel from PM1 dielectric etch, nor… to Rinse: 7"
 }
 
 test "a chamber's numbers show as they're typed, and its long name is kept whole" {
