@@ -1,6 +1,7 @@
 #!/usr/bin/env python3
 """Runs the built program on a table far larger than a real tool's, and checks what it exports."""
-import csv, fcntl, json, os, pty, random, select, struct, subprocess, termios, time
+import csv, json, os, random, time
+from driver import Run
 
 CHAMBERS, WAFERS = 49, 40  # That makes 2,000 moves.
 NAMES = ["In"] + [f"PM{n}" for n in range(1, CHAMBERS + 1)] + ["Out"]
@@ -21,25 +22,17 @@ def table(max_wait):
     }
 
 
-def run(plan, steps):
+def work_on(plan, steps):
     """Types each step's keys, and waits for its text to be drawn."""
     with open("large.json", "w") as file:
         json.dump(plan, file)
-    ours, theirs = pty.openpty()
-    fcntl.ioctl(theirs, termios.TIOCSWINSZ, struct.pack("HHHH", 40, 160, 0, 0))
-    child = subprocess.Popen([os.environ["PROGRAM"], "large.json"], stdin=theirs, stdout=theirs)
-    try:
+    with Run("large.json", columns=160, rows=40) as run:
         for keys, text in steps:
-            began, drawn = time.time(), b""
-            os.write(ours, keys)
-            while text not in drawn:
-                assert select.select([ours], [], [], 60)[0], f"it never showed {text}"
-                drawn += os.read(ours, 1 << 16)
-            print(f"{text.decode()}: {time.time() - began:.2f} s")
-        os.write(ours, b"q")
-        assert child.wait(10) == 0
-    finally:
-        child.kill()
+            began = time.time()
+            run.press(keys, text)
+            print(f"{text}: {time.time() - began:.2f} s")
+        run.type("q")
+        assert run.child.wait(10) == 0
 
 
 def replay(plan):
@@ -65,13 +58,13 @@ def replay(plan):
 
 
 loose = table(95_000_000)
-run(loose, [(b"", b"no wafer waits too long"), (b"\x1b[Fx", b"Exported")])
+work_on(loose, [("", "no wafer waits too long"), ("\x1b[Fx", "Exported")])
 replay(loose)
 os.remove("large.cycle.csv")
 
 # With this many chambers, the arm has too little idle time to keep limits of 0.
-run(table(0), [(b"", b"no timing of these moves"), (b"x", b"Not exported")])
+work_on(table(0), [("", "no timing of these moves"), ("x", "Not exported")])
 assert not os.path.exists("large.cycle.csv")
 
 # Each edit of a late table spares its wafers again, one move at a time.
-run(table(0), [(b"", b"no timing of these moves"), (b"\tlll1s\r", b"(changed)"), (b"s", b"Saved")])
+work_on(table(0), [("", "no timing of these moves"), ("\tlll1s\r", "(changed)"), ("s", "Saved")])

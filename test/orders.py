@@ -1,6 +1,7 @@
 #!/usr/bin/env python3
 """Has the built program search the largest tools, and stops it in the middle of a search."""
-import contextlib, fcntl, json, os, pty, random, resource, select, signal, struct, subprocess, termios
+import contextlib, json, random, resource, signal
+from driver import Run
 
 
 def tool(counts, max_wait, down=0):
@@ -19,26 +20,11 @@ def tool(counts, max_wait, down=0):
 
 @contextlib.contextmanager
 def opened(plan):
-    """Yields the program, and a function that types keys and waits for texts to be drawn."""
     with open("tool.json", "w") as file:
         json.dump(plan, file)
-    ours, theirs = pty.openpty()
-    fcntl.ioctl(theirs, termios.TIOCSWINSZ, struct.pack("HHHH", 24, 80, 0, 0))
-    child = subprocess.Popen([os.environ["PROGRAM"], "tool.json"], stdin=theirs, stdout=theirs)
-
-    def press(keys, *texts):
-        os.write(ours, keys.encode())
-        drawn = b""
-        while not all(text.encode() in drawn for text in texts):
-            assert select.select([ours], [], [], 60)[0], f"it never showed {texts}"
-            drawn += os.read(ours, 1 << 16)
-
-    try:
-        press("", "There are no moves yet")
-        yield child, press
-    finally:
-        child.kill()
-        child.wait()
+    with Run("tool.json") as run:
+        run.press("", "There are no moves yet")
+        yield run
 
 
 def processor_seconds():
@@ -50,16 +36,17 @@ def processor_seconds():
 SLOWEST = [3, 1, 2, 1, 1, 2, 1, 1]
 for counts, down, seconds in [([1] * 6, 0, 0.5), ([3, 4, 5], 0, 10), (SLOWEST, 0, 10), (SLOWEST, 40, 10)]:
     began = processor_seconds()
-    with opened(tool(counts, 60_000, down)) as (_, press):
-        press("o", "Searching…", "Best orders")
-        press("\r", "no wafer waits too long")
+    with opened(tool(counts, 60_000, down)) as run:
+        run.press("o", "Searching…", "Best orders")
+        run.press("\r", "no wafer waits too long")
     spent = processor_seconds() - began
     print(f"{counts}, {down} down: {spent:.2f} s")
     assert spent < seconds
 
-with opened(tool(SLOWEST, None)) as (child, press):
-    press("\tll7\ro", "Searching…")
-    child.send_signal(signal.SIGTERM)
-    assert child.wait(10) == -signal.SIGTERM
+with opened(tool(SLOWEST, None)) as run:
+    run.type("\tll7\ro")  # Sets the first chamber's process time, and searches.
+    run.wait_for("Searching…")
+    run.child.send_signal(signal.SIGTERM)
+    assert run.child.wait(10) == -signal.SIGTERM
 with open("tool.unsaved-1.json") as file:
     assert json.load(file)["chambers"][0]["process_ms"] == 7
