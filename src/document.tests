@@ -1,4 +1,5 @@
-import ./samples { Draw, with_down }
+import ./random_plans { Draw }
+import ./samples { with_down }
 
 const small = `
   {

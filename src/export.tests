@@ -1,5 +1,6 @@
 import ./plan { Station }
-import ./samples { Draw, plan_of, random_plan }
+import ./random_plans { Draw, random_plan }
+import ./samples { plan_of }
 
 test "the sequence has each move's times, and what the chambers hold afterward" {
   expect sequence(plan_of("Bo AB iA", [(1, 20, 15), (2, 100, none)])) == """

@@ -1,6 +1,7 @@
 import ./plan { Millis }
+import ./random_plans { Draw, random_plan }
 import ./robot { play }
-import ./samples { Draw, plan_of, random_plan }
+import ./samples { plan_of }
 
 fn causes(plan: Plan) -> Text {
   times = timetable.of(plan)

@@ -1,5 +1,6 @@
+import ./random_plans { random_plan }
 import ./robot { play }
-import ./samples { plan_of, random_plan, with_down }
+import ./samples { plan_of, with_down }
 
 fn problem_with(moves: Str) -> Text? {
   Review.new(plan_of(moves, [(1, 5, none), (2, 7, none)])).problem()

@@ -1,4 +1,5 @@
-import ./samples { plan_of, random_plan }
+import ./random_plans { random_plan }
+import ./samples { plan_of }
 
 fn route_of(moves: Str, steps: [plan.Step]) -> Route {
   follow(plan_of(moves, steps.map(step => (step, 0, none))))

@@ -1,5 +1,6 @@
 import sim
-import ./samples { plan_of, random_plan }
+import ./random_plans { random_plan }
+import ./samples { plan_of }
 
 test "adding moves one after another takes a wafer through the recipe" {
   var built = plan_of("", [(2, 0, none), (1, 0, none)])

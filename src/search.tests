@@ -1,7 +1,8 @@
 import ./queues
+import ./random_plans { random_tool }
 import ./review { Review }
 import ./rows
-import ./samples { plan_of, random_tool, tool_of }
+import ./samples { plan_of, tool_of }
 
 // The rank is the cycle, the travel, and then each move's rows on the Travel sheet.
 data Weighed { rank: List<Int>, round: List<Int>, moves: List<Move> }

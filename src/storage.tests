@@ -1,6 +1,6 @@
 import file_details
 import system { FakeDisk }
-import ./samples { random_plan }
+import ./random_plans { random_plan }
 
 with Fs, Disk, FileInfo, FileControl = FakeDisk.new()
 

@@ -1,5 +1,6 @@
+import ./random_plans { Draw, random_plan }
 import ./robot { play }
-import ./samples { Draw, plan_of, random_plan }
+import ./samples { plan_of }
 
 fn picks(timetable: Timetable) -> List<Int> { timetable.rows.map(row => row.pick) }
 fn arm_waits(timetable: Timetable) -> List<Int> { timetable.rows.map(row => row.arm_wait) }

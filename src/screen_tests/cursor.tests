@@ -3,7 +3,7 @@ import extra/term_ui as ui
 import extra/tui
 import ../app { App }
 import ../plan
-import ../samples { random_plan }
+import ../random_plans { random_plan }
 import ./driver {
   Columns, Rows, lines_of, press, render, screen_after, screen_of, selected_after, selected_in,
 }

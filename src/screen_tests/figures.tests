@@ -2,9 +2,10 @@
 import ../app { App }
 import ../export
 import ../plan { Plan }
+import ../random_plans { random_plan }
 import ../report
 import ../route
-import ../samples { plan_of, random_plan }
+import ../samples { plan_of }
 import ../timetable { Timetable }
 import ./driver { lines_of, press, screen_after }
 import ./go

@@ -4,7 +4,8 @@ import ../app { App }
 import ../export
 import ../plan { Millis, Move, Plan, Step }
 import ../queues
-import ../samples { even_tool, moves_of, plan_of, random_tool, six_chambers, with_etch2 }
+import ../random_plans { random_tool }
+import ../samples { even_tool, moves_of, plan_of, six_chambers, with_etch2 }
 import ../search
 import ./driver { go_to, list_for, list_in, press, refusal_for, selected_in, squeezed }
 import ./go

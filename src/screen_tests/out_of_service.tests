@@ -2,7 +2,8 @@
 import ../app { App }
 import ../export
 import ../plan { Plan }
-import ../samples { even_tool, moves_of, random_plan, six_chambers, with_down, with_etch2 }
+import ../random_plans { random_plan }
+import ../samples { even_tool, moves_of, six_chambers, with_down, with_etch2 }
 import ./driver { go_to, list_for, list_in, press, refusal_for, screen_after, screen_of }
 import ./go
 

@@ -3,7 +3,7 @@ import unicode
 import ../app { App }
 import ../export
 import ../plan
-import ../samples { random_plan }
+import ../random_plans { random_plan }
 import ./driver { foot_of, press, screen_after, selected_after, selected_in }
 import ./go
 
