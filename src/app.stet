@@ -173,10 +173,8 @@ pub fn App.shift_move(edit self, by: Int) {
 pub fn App.next_station(edit self) {
   var changed = copy @review.plan
   match @field() {
-    some(:pickup(row)) =>
-      changed.moves[row].from = rows.next_station(changed, changed.moves[row].from)
-    some(:destination(row)) =>
-      changed.moves[row].to = rows.next_station(changed, changed.moves[row].to)
+    some(:pickup(row)) => changed.moves[row].from = changed.station_after(changed.moves[row].from)
+    some(:destination(row)) => changed.moves[row].to = changed.station_after(changed.moves[row].to)
     else => return
   }
 

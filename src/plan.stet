@@ -60,6 +60,17 @@ pub fn Plan.station_at(self, position: Size) -> Station {
   }
 }
 
+// After Out comes In again.
+pub fn Plan.station_after(self, station: Station) -> Station {
+  claim exists_in(self, result)
+
+  match station {
+    :input => @station_at(1)
+    :chamber(index) => @station_at(index + 2)
+    :output => :input
+  }
+}
+
 pub fn Plan.stations(self) -> List<Station> {
   claim every station in result { exists_in(self, station) }
 

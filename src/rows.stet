@@ -123,14 +123,3 @@ pub fn Correction.apply(self, edit plan: Plan, both_ways: Bool) {
   plan.travel[(@from, @to)] = @time
   if both_ways { plan.travel[(@to, @from)] = @time }
 }
-
-// After Out comes In again.
-pub fn next_station(plan: Plan, station: Station) -> Station {
-  claim exists_in(plan, result)
-
-  match station {
-    :input => plan.station_at(1)
-    :chamber(index) => plan.station_at(index + 2)
-    :output => :input
-  }
-}
