@@ -32,7 +32,7 @@ pub fn lines(best: Shortlist) -> List<Text> {
 
 fn cells_of(offer: Offer) -> List<Text> {
   [
-    report.hourly_output(offer.moves, offer.cycle),
+    report.wafers_per_hour(offer.moves, offer.cycle),
     offer.cycle.with_commas(),
     offer.travel.with_commas(),
     "{held_after_first_move(offer)}",
@@ -52,7 +52,7 @@ pub fn remarks(best: Shortlist, yours: Review) -> List<Text> {
 
 fn comparison(best: Shortlist, yours: Review) -> Text {
   (:timed(times), none) = (yours.outcome, yours.problem()) else return "Yours: ✗"
-  output = "Yours: {report.wafers_per_hour(yours.plan, times)} wafers/hour"
+  output = "Yours: {report.wafers_per_hour(yours.plan.moves, times.cycle)} wafers/hour"
   is_beaten = best.offers.any(offer => {
     wafers_per_cycle(offer.moves) * times.cycle > wafers_per_cycle(yours.plan.moves) * offer.cycle
   })

@@ -156,11 +156,7 @@ fn hundredths_per_hour(moves: [Move], cycle: Int) -> Int {
   wafers_per_cycle(moves) * 3_600_000 * 100 / cycle
 }
 
-pub fn wafers_per_hour(plan: Plan, timetable: Timetable) -> Text {
-  hourly_output(plan.moves, timetable.cycle)
-}
-
-pub fn hourly_output(moves: [Move], cycle: Int) -> Text {
+pub fn wafers_per_hour(moves: [Move], cycle: Int) -> Text {
   hundredths = hundredths_per_hour(moves, cycle)
   "{(hundredths / 100).with_commas()}.{(hundredths % 100).zero_pad(2)}"
 }

@@ -162,9 +162,9 @@ test "a wafer may have finished before the cycle begins" {
 
 test "the hourly output counts every wafer of the cycle, and is rounded down" {
   single = plan_of("Ao iA", [(1, 69_970, none)])
-  expect wafers_per_hour(single, timetable.of(single)) == "51.42"
+  expect wafers_per_hour(single.moves, timetable.of(single).cycle) == "51.42"
   twins = plan_of("Ao iA Bo iB", [(1, 970, none), (1, 970, none)])
-  expect wafers_per_hour(twins, timetable.of(twins)) == "7,200.00"
+  expect wafers_per_hour(twins.moves, timetable.of(twins).cycle) == "7,200.00"
 }
 
 test "the bottleneck is the slowest chamber, or else the arm" {
@@ -282,7 +282,8 @@ test "the hourly output is the rate at which wafers go in, to a hundredth below"
 ) {
   plan = random_plan(seed, max_process: longest)
   times = timetable.of(plan)
-  (whole, some(fraction)) = wafers_per_hour(plan, times).cut('.') else panic("it has a point")
+  (whole, some(fraction)) =
+    wafers_per_hour(plan.moves, times.cycle).cut('.') else panic("it has a point")
   expect fraction.size == 2
   hundredths = (whole.replace(",", "") + fraction).to_int() else panic("it's a number")
 

@@ -37,7 +37,7 @@ pub fn ms(time: Int) -> Text { "{time.with_commas()} ms" }
 pub fn Review.summary(self) -> Text {
   :timed(times) = @outcome else return "No cycle time yet"
   wafers = report.wafers_per_cycle(@plan.moves).with_noun("wafer", "wafers")
-  hourly = report.wafers_per_hour(@plan, times)
+  hourly = report.wafers_per_hour(@plan.moves, times.cycle)
   "Cycle {ms(times.cycle)} for {wafers} · {hourly} wafers/hour · paced by {report.bottleneck(@plan, times)}"
 }
 

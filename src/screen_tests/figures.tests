@@ -163,7 +163,7 @@ test "the verdict, each figure and each mark on the screen agree with the timeta
   is_late = times.rows.any(row => row.overstay > 0)
   expect lines[2].starts_with(if is_late { "✗" } else { "✓" }) and text.contains("!") == is_late
   wafers = plan.moves.count(move => move.from == :input).with_noun("wafer", "wafers")
-  (hourly, pace) = (report.wafers_per_hour(plan, times), report.bottleneck(plan, times))
+  (hourly, pace) = (report.wafers_per_hour(plan.moves, times.cycle), report.bottleneck(plan, times))
   expect lines[1]
     == "Cycle {times.cycle.with_commas()} ms for {wafers} · {hourly} wafers/hour · paced by {pace}"
   expect lines[6] == "start {holding_words(plan, times, holdings[0], 0)}"
