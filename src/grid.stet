@@ -5,13 +5,10 @@ import extra/tui { Frame, Style }
 pub data Cell { text: Text = "", style: Style = Style {} }
 pub data Column { title: Text, is_number: Bool = false }
 pub data Cursor { row: Size = 0, column: Size = 0 }
+pub data Grid { columns: List<Column>, rows: Size }
 
-pub data Grid {
-  columns: List<Column>,
-  rows: Size,
-  // So many columns on the left stay there when the rest scroll.
-  pinned: Size = 1,
-}
+// So many columns on the left stay there when the rest scroll.
+const pinned: Size = 1
 
 const gap = 2
 const max_width = 28
@@ -34,11 +31,11 @@ pub fn Grid.draw(
     min(max(widest, unicode.display_width(@columns[at].title)), max_width)
   })
 
-  first = @first_scrolled(widths, cursor.column, frame.columns - 1)
+  first = first_scrolled(widths, cursor.column, frame.columns - 1)
   var x = 1
   for at, column in @columns {
-    if @pinned <= at < first { continue }
-    if at == first and first > @pinned { frame.put(x - 1, 0, "‹", marker) }
+    if pinned <= at < first { continue }
+    if at == first and first > pinned { frame.put(x - 1, 0, "‹", marker) }
 
     // A number that the edge cuts off has to end in an ellipsis, or it would read as a smaller one.
     width = min(widths[at], frame.columns - x)
@@ -58,8 +55,8 @@ pub fn Grid.draw(
 }
 
 // The first column to show after the pinned ones.
-fn Grid.first_scrolled(self, widths: [Int], selected: Size, room: Int) -> Size {
-  var first = @pinned, needed = widths.first_items(selected + 1).sum(width => width + gap) - gap
+fn first_scrolled(widths: [Int], selected: Size, room: Int) -> Size {
+  var first = pinned, needed = widths.first_items(selected + 1).sum(width => width + gap) - gap
   while needed > room and first < selected {
     needed -= widths[first] + gap
     first += 1
