@@ -51,11 +51,13 @@ fn trip_label(from: Str, to: Str, width: Int) -> Text {
   "Travel from {first} to {unicode.truncate(to, room - unicode.display_width(first))}"
 }
 
-// Whether this key begins typing here, as a digit does on any cell. A point or a sign has to, even
-// if the text will be refused, or the digits after it would be read as another number.
-pub fn Field.is_begun_by(self, key: Char) -> Bool {
-  if self is :pickup(_) | :destination(_) | :name(_) { return false }
-  if key is 'n' | 'N' { return self is :max_wait(_) }  // for none
+// `field` is none on a cell that can't be typed into. A digit counts even there, so that the user
+// is told. On a time or a step, a point or a sign has to count too, even if the text will be
+// refused, or the digits after it would be read as another number.
+pub fn begins_typing(key: Char, field: Field?) -> Bool {
+  if key is '0'..='9' { return true }
+  if field is none | some(:pickup(_) | :destination(_) | :name(_)) { return false }
+  if key is 'n' | 'N' { return field is some(:max_wait(_)) }  // for "none"
   not (unicode.is_letter(key) or key is ' ' | '?' or key.is_unsafe_to_print())
 }
 

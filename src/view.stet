@@ -119,13 +119,9 @@ fn browse(edit app: App) {
 
 fn begin_typing(edit app: App) {
   if ui.is_pressed(:enter, help: "edit") { app.start_typing("") }
-  for digit in "0123456789".chars {
-    if ui.is_pressed(:char(digit)) { app.start_typing("{digit}") }
-  }
-
   ui.on_event(event => {
     :key(:char(key), :plain) = event else return false
-    begins = app.field() is some(field) and field.is_begun_by(key)
+    begins = fields.begins_typing(key, app.field())
     if begins { app.start_typing("{key}") }
     begins
   })

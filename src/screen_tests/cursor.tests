@@ -6,6 +6,7 @@ import ../plan
 import ../random_plans { random_plan }
 import ./driver {
   Columns, Rows, lines_of, press, render, screen_after, screen_of, selected_after, selected_in,
+  send_any_event,
 }
 import ./go
 import ./keys { back_tab, down, end, home, page_down, page_up, right }
@@ -86,7 +87,6 @@ test "from 80 by 10 up, only a question or the help hides the selection, the cyc
       if app.notice is some(notice) { expect frame.text().contains(notice.text.first_bytes(6)) }
     }
 
-    events = session.active_events()
-    session.send_event(events[choice % events.size])
+    send_any_event(edit session, app, choice)
   }
 }

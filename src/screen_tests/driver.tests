@@ -28,6 +28,17 @@ pub fn press(edit app: App, keys: Str, size: (Int, Int) = (80, 24)) -> Frame {
   render(edit session, edit app)
 }
 
+// Sends one of the events that the view listens for, so that a test can explore it at random. The
+// session doesn't list the digits, since the view takes those by `on_event`.
+pub fn send_any_event(edit session: ui.Session, app: App, choice: u8) {
+  var events = session.active_events()
+  if app.mode == :browsing {
+    for digit in "0123456789".chars { events.push(:key(:char(digit), :plain)) }
+  }
+
+  session.send_event(events[choice % events.size])
+}
+
 // Presses the keys that go from anywhere to a cell. A row is named by its first cell.
 pub fn go_to(edit app: App, sheet: Sheet, row_name: Str, column_title: Str) {
   grid = sheet.grid(app.review.plan)

@@ -4,6 +4,7 @@ import ../app { App }
 import ../plan { Plan }
 import ./driver {
   frame_after, go_to, notice_of, press, render, screen_after, screen_of, selected_after,
+  send_any_event,
 }
 import ./go
 
@@ -64,8 +65,7 @@ test "no keys break the screen, and undo always leads back" (
   var app = App.new(plan.example()), session = ui.Session.new((Int(columns), Int(rows)))
   _ = render(edit session, edit app)
   for choice in choices.first_items(60) {
-    events = session.active_events()
-    session.send_event(events[choice % events.size])
+    send_any_event(edit session, app, choice)
     _ = render(edit session, edit app)
   }
 
