@@ -7,7 +7,7 @@ import ./review { Review }
 import ./rows { Correction }
 import ./rules { stations_exist }
 import ./search { Offer, Shortlist }
-import ./sheets { Sheet }
+import ./sheets { ChamberColumn, MoveColumn, Sheet }
 
 pub type Mode =
   | browsing
@@ -49,6 +49,7 @@ pub fn App.new(take plan: Plan) -> App {
   var app = App {
     saved: review,
     review,
+    // Moves begins at move 1, and Travel at the first trip that can be typed.
     cursors: [Cursor { row: 1 }, Cursor {}, Cursor { column: 2 }, Cursor {}],
   }
 
@@ -132,12 +133,12 @@ pub fn App.add_row(edit self) {
     :moves => {
       rows.insert_move(edit changed, row)
       @change_to(changed)
-      @put_cursor(:moves, row + 1, 1)
+      @put_cursor(:moves, row + 1, Int(MoveColumn.from))
     }
     :chambers => {
       rows.add_chamber(edit changed)
       @change_to(changed)
-      @put_cursor(:chambers, @review.plan.chambers.size - 1, 0)
+      @put_cursor(:chambers, @review.plan.chambers.size - 1, Int(ChamberColumn.name))
       @start_typing("")
     }
     :travel | :handling => @refuse("Rows are added in Moves or in Chambers.")
@@ -241,7 +242,7 @@ pub fn App.take_order(edit self, offer: Offer) {
   @mode = :browsing
   @sheet = :moves
   @change_to(Plan { ..@review.plan, moves: offer.moves })
-  @put_cursor(:moves, 1, 1)
+  @put_cursor(:moves, 1, Int(MoveColumn.from))
 }
 
 // Every edit comes through here, so that it can be undone.

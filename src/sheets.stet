@@ -2,7 +2,7 @@
 import extra/tui { Style }
 import ./fields { Field }
 import ./grid { Cell, Column, Cursor, Grid }
-import ./plan { Millis, Plan }
+import ./plan { Millis, Plan, Station }
 import ./report
 import ./review { Review }
 import ./rules { is_full, ready_at, time_after }
@@ -21,42 +21,148 @@ const entered = Style { color: :cyan }
 const muted = Style { dim: true }
 pub const alarm = Style { color: :red, bold: true }
 
-const move_columns: List<Column> = [
-  Column { title: "#", is_number: true },
-  Column { title: "From" },
-  Column { title: "To" },
-  Column { title: "Pick at", is_number: true },
-  Column { title: "Arm wait", is_number: true },
-  Column { title: "Cause" },
-  Column { title: "Wafer wait", is_number: true },
-]
+// The columns of Moves, from the left. After them comes one for each chamber.
+pub table MoveColumn | title: Str   | is_number: Bool {
+  number             | "#"          | true
+  from               | "From"       | false
+  to                 | "To"         | false
+  pick_at            | "Pick at"    | true
+  arm_wait           | "Arm wait"   | true
+  cause              | "Cause"      | false
+  wafer_wait         | "Wafer wait" | true
+}
 
-const chamber_columns: List<Column> = [
-  Column { title: "Name" },
-  Column { title: "Step", is_number: true },
-  Column { title: "Process", is_number: true },
-  Column { title: "Max wait", is_number: true },
-  Column { title: "Waited", is_number: true },
-  Column { title: "One cycle" },
-]
+fn MoveColumn.field(self, row: Size) -> Field? {
+  match self {
+    :from => :pickup(row)
+    :to => :destination(row)
+    :number | :pick_at | :arm_wait | :cause | :wafer_wait => none
+  }
+}
+
+fn MoveColumn.cell(self, review: Review, row: Size) -> Cell {
+  // Each wafer that overstays is marked beside its move, and no other is.
+  claim if self == :wafer_wait
+      and review.outcome is :timed(times)
+      and times.rows[row].wafer_wait is some(wait) {
+    shows_wait(result, wait, times.rows[row].overstay > 0)
+  }
+
+  plan = review.plan
+  match (self, review.outcome) {
+    (:number, _) if review.is_at_fault(row) => Cell { text: "!{row + 1}", style: alarm }
+    (:number, _) => Cell { text: "{row + 1}" }
+    (:from, _) => Cell { text: plan.name_of(plan.moves[row].from), style: entered }
+    (:to, _) => Cell { text: plan.name_of(plan.moves[row].to), style: entered }
+    (_, :blocked(_)) => Cell {}
+    (:pick_at, :timed(times)) => Cell { text: times.rows[row].pick.with_commas() }
+    (:arm_wait, :timed(times)) => wait_cell(times.rows[row].arm_wait, false)
+    (:cause, :timed(times)) => Cell {
+      text: report.cause_of_wait(plan, times, row)?.words(plan) else "",
+    }
+    (:wafer_wait, :timed(times)) => {
+      wait = times.rows[row].wafer_wait else return Cell {}
+      wait_cell(wait, times.rows[row].overstay > 0)
+    }
+  }
+}
+
+pub table ChamberColumn | title: Str  | is_number: Bool {
+  name                  | "Name"      | false
+  step                  | "Step"      | true
+  process               | "Process"   | true
+  max_wait              | "Max wait"  | true
+  waited                | "Waited"    | true
+  one_cycle             | "One cycle" | false
+}
+
+fn ChamberColumn.field(self, row: Size) -> Field? {
+  match self {
+    :name => :name(row)
+    :step => :step(row)
+    :process => :process(row)
+    :max_wait => :max_wait(row)
+    :waited | :one_cycle => none
+  }
+}
+
+fn ChamberColumn.cell(self, review: Review, row: Size) -> Cell {
+  chamber = review.plan.chambers[row]
+  match self {
+    :name => Cell { text: chamber.name, style: entered }
+    :step => Cell { text: "{chamber.step}", style: entered }
+    :process => time_cell(chamber.process)
+    :max_wait => if chamber.max_wait is some(limit) {
+      time_cell(limit)
+    } else {
+      Cell { text: "none", style: entered }
+    }
+    :waited => waited_cell(review, row)
+    :one_cycle => Cell { text: timeline(review, row) }
+  }
+}
+
+table HandlingColumn | title: Str | field: Field {
+  pick               | "Pick"     | :pick
+  place              | "Place"    | :place
+}
+
+fn HandlingColumn.cell(self, plan: Plan) -> Cell {
+  match self {
+    :pick => time_cell(plan.pick)
+    :place => time_cell(plan.place)
+  }
+}
+
+// Travel's first column names the station that each row's trips are from.
+type TravelColumn = from | to(Station)
+
+fn TravelColumn.at(plan: Plan, position: Size) -> TravelColumn {
+  if position == 0 { :from } else { :to(plan.station_at(position - 1)) }
+}
+
+fn TravelColumn.heading(self, plan: Plan) -> Column {
+  match self {
+    :from => Column { title: "From / To" }
+    :to(to) => Column { title: plan.name_of(to), is_number: true }
+  }
+}
+
+fn TravelColumn.field(self, from: Station) -> Field? {
+  if self is :to(to) and to != from { :travel(from, to) } else { none }
+}
+
+fn TravelColumn.cell(self, review: Review, from: Station) -> Cell {
+  :to(to) = self else return Cell { text: review.plan.name_of(from) }
+  if from == to { return Cell { text: "·", style: muted } }
+  if review.plan.travel_time(from, to) is some(time) { return time_cell(time) }
+  Cell {
+    text: "?",
+    style: if review.outcome == :blocked(:no_travel(from, to)) { alarm } else { entered },
+  }
+}
 
 // In the moves, row 0 is the start of the cycle, so a move's row is its number.
 pub fn Sheet.grid(self, plan: Plan) -> Grid {
   match self {
     :moves => Grid {
-      columns: move_columns + plan.chambers.map(chamber => Column { title: chamber.name }),
+      columns: MoveColumn.all.map(one => Column { title: one.title, is_number: one.is_number })
+        + plan.chambers.map(chamber => Column { title: chamber.name }),
       rows: plan.moves.size + 1,
     }
-    :chambers => Grid { columns: chamber_columns, rows: plan.chambers.size }
+    :chambers => Grid {
+      columns: ChamberColumn.all.map(one => Column { title: one.title, is_number: one.is_number }),
+      rows: plan.chambers.size,
+    }
     :travel => {
-      targets = plan.stations().map(to => Column { title: plan.name_of(to), is_number: true })
-      Grid { columns: [Column { title: "From / To" }] + targets, rows: targets.size }
+      rows = plan.stations().size
+      Grid {
+        columns: List.filled_by(1 + rows, at => TravelColumn.at(plan, at).heading(plan)),
+        rows,
+      }
     }
     :handling => Grid {
-      columns: [
-        Column { title: "Pick", is_number: true },
-        Column { title: "Place", is_number: true },
-      ],
+      columns: HandlingColumn.all.map(one => Column { title: one.title, is_number: true }),
       rows: 1,
     }
   }
@@ -64,32 +170,30 @@ pub fn Sheet.grid(self, plan: Plan) -> Grid {
 
 // Returns none for a cell that can't be typed into.
 pub fn Sheet.field(self, plan: Plan, cursor: Cursor) -> Field? {
-  row = cursor.row
-  match (self, cursor.column) {
-    (:moves, 1) if row > 0 => :pickup(row - 1)
-    (:moves, 2) if row > 0 => :destination(row - 1)
-    (:moves, _) => none
-    (:chambers, _) if plan.chambers.is_empty() => none
-    (:chambers, 0) => :name(row)
-    (:chambers, 1) => :step(row)
-    (:chambers, 2) => :process(row)
-    (:chambers, 3) => :max_wait(row)
-    (:chambers, _) => none
-    (:travel, column) if column == row + 1 => none
-    (:travel, column) => :travel(plan.station_at(row), plan.station_at(column - 1))
-    (:handling, 0) => :pick
-    (:handling, _) => :place
+  Cursor { row, column } = cursor
+  match self {
+    :moves if row == 0 or column >= MoveColumn.all.size => none
+    :moves => MoveColumn.all[column].field(row - 1)
+    :chambers if plan.chambers.is_empty() => none
+    :chambers => ChamberColumn.all[column].field(row)
+    :travel => TravelColumn.at(plan, column).field(plan.station_at(row))
+    :handling => HandlingColumn.all[column].field
   }
 }
 
 pub fn Sheet.cell(self, review: Review, row: Size, column: Size) -> Cell {
+  plan = review.plan
   match self {
-    :moves if column >= move_columns.size => holding_cell(review, row, column - move_columns.size)
-    :moves if row == 0 => Cell { text: if column == 1 { "start" } else { "" }, style: muted }
-    :moves => move_cell(review, row - 1, column)
-    :chambers => chamber_cell(review, row, column)
-    :travel => travel_cell(review, row, column)
-    :handling => time_cell(if column == 0 { review.plan.pick } else { review.plan.place })
+    :moves if column >= MoveColumn.all.size =>
+      holding_cell(review, row, column - MoveColumn.all.size)
+    :moves if row == 0 => Cell {
+      text: if MoveColumn.all[column] == :from { "start" } else { "" },
+      style: muted,
+    }
+    :moves => MoveColumn.all[column].cell(review, row - 1)
+    :chambers => ChamberColumn.all[column].cell(review, row)
+    :travel => TravelColumn.at(plan, column).cell(review, plan.station_at(row))
+    :handling => HandlingColumn.all[column].cell(plan)
   }
 }
 
@@ -103,40 +207,6 @@ spec fn shows_wait(cell: Cell, wait: Int, is_marked: Bool) -> Bool {
 fn wait_cell(wait: Int, is_too_long: Bool) -> Cell {
   if is_too_long { return Cell { text: "! {wait.with_commas()}", style: alarm } }
   Cell { text: wait.with_commas(), style: if wait == 0 { muted } else { Style {} } }
-}
-
-fn move_cell(review: Review, row: Size, column: Size) -> Cell {
-  plan = review.plan
-  match column {
-    0 if review.is_at_fault(row) => Cell { text: "!{row + 1}", style: alarm }
-    0 => Cell { text: "{row + 1}" }
-    1 => Cell { text: plan.name_of(plan.moves[row].from), style: entered }
-    2 => Cell { text: plan.name_of(plan.moves[row].to), style: entered }
-    else => if review.outcome is :timed(times) {
-      timing_cell(plan, times, row, column)
-    } else {
-      Cell {}
-    }
-  }
-}
-
-fn timing_cell(plan: Plan, times: Timetable, row: Size, column: Size) -> Cell {
-  // Each wafer that overstays is marked beside its move, and no other is.
-  claim if column == 6 and times.rows[row].wafer_wait is some(wait) {
-    shows_wait(result, wait, times.rows[row].overstay > 0)
-  }
-
-  timing = times.rows[row]
-  match column {
-    3 => Cell { text: timing.pick.with_commas() }
-    4 => wait_cell(timing.arm_wait, false)
-    5 => Cell { text: report.cause_of_wait(plan, times, row)?.words(plan) else "" }
-    else => if timing.wafer_wait is some(wait) {
-      wait_cell(wait, timing.overstay > 0)
-    } else {
-      Cell {}
-    }
-  }
 }
 
 table Progress | mark: Str | bar: Str | style: Style {
@@ -203,22 +273,6 @@ fn timeline(review: Review, chamber: Size) -> Text {
   bar
 }
 
-fn chamber_cell(review: Review, row: Size, column: Size) -> Cell {
-  chamber = review.plan.chambers[row]
-  match column {
-    0 => Cell { text: chamber.name, style: entered }
-    1 => Cell { text: "{chamber.step}", style: entered }
-    2 => time_cell(chamber.process)
-    3 => if chamber.max_wait is some(limit) {
-      time_cell(limit)
-    } else {
-      Cell { text: "none", style: entered }
-    }
-    4 => waited_cell(review, row)
-    else => Cell { text: timeline(review, row) }
-  }
-}
-
 fn waited_cell(review: Review, chamber: Size) -> Cell {
   claim (result.text == "down") == review.plan.chambers[chamber].is_down
 
@@ -234,16 +288,4 @@ fn waited_cell(review: Review, chamber: Size) -> Cell {
   wait = report.longest_wait(review.plan, times, chamber)
     else return Cell { text: "unused", style: muted }
   wait_cell(wait, review.plan.chambers[chamber].max_wait is some(limit) and wait > limit)
-}
-
-fn travel_cell(review: Review, row: Size, column: Size) -> Cell {
-  from = review.plan.station_at(row)
-  if column == 0 { return Cell { text: review.plan.name_of(from) } }
-  to = review.plan.station_at(column - 1)
-  if from == to { return Cell { text: "·", style: muted } }
-  if review.plan.travel_time(from, to) is some(time) { return time_cell(time) }
-  Cell {
-    text: "?",
-    style: if review.outcome == :blocked(:no_travel(from, to)) { alarm } else { entered },
-  }
 }
