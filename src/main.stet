@@ -14,6 +14,7 @@ import ./document
 import ./export { NotSafe }
 import ./listing
 import ./plan
+import ./shutdown { ViewStatus }
 import ./storage { ChangedElsewhere, TableFile, WouldReplaceOther, WouldReplaceTable }
 import ./unsaved { Changes, Unsaved }
 import ./view
@@ -29,10 +30,7 @@ Options is cli.Cli { file as "FILE", export as "--export CSV" }
 type State { app: App, file: TableFile }
 
 // Nothing else writes a file.
-claim never uses files except [files.read, TableFile.save, storage.export_to, storage.rescue]
-
-// How long the program has to finish after a signal such as SIGTERM.
-const time_to_stop = 5s
+claim never uses files except [files.read, TableFile.save, storage.export_to, storage.save_copy]
 
 // Without the mouse, the terminal still lets numbers be selected and copied.
 const screen_options = ui.Options { uses_mouse: false, uses_alt: false }
@@ -119,19 +117,19 @@ fn run_view(take start: State, path: Path, target: Path) -> ui.Ending {
 
   // The user has saved the changes, or has chosen to discard them.
   if ending == :quit { Unsaved.set(none) }
-  Unsaved.end_view()
+  ViewStatus.mark_ended()
   ending
 }
 
 // Takes over the terminal, runs the view until it ends, and then puts the terminal back.
 fn run_on_screen(state: State, path: Path, target: Path) -> ui.Ending {
   var ending = ui.Ending.interrupted
-  (_, received) = terminal.full_screen(time_to_stop, screen => {
+  (_, received) = terminal.full_screen(shutdown.time_to_stop, screen => {
     // This has to be inside `full_screen`, which would otherwise keep these signals to itself.
     sockets.receive_signals([:term, :hup, :int, :quit], signals => {
       tasks.cancel_when_with(
         edit ending,
-        () => unsaved.watch(signals, path),
+        () => shutdown.watch(signals, path),
         (edit result) => with ScreenIo = screen.io() { result = run_view(state, path, target) },
       )
     })
@@ -159,16 +157,16 @@ fn main() -> u8 {
     }
   }
 
-  with Unsaved = Changes.new() {
+  with Unsaved = Changes.new(), ViewStatus = shutdown.Status.new() {
     ending = run_on_screen(state, path, target) catch e {
-      unsaved.keep_or_print(path)
+      unsaved.save_copy_or_print(path)
       return io.report(1, "wafer: can't use the terminal: {e}")
     }
 
-    unsaved.keep_or_print(path)
+    unsaved.save_copy_or_print(path)
     match ending {
       :quit => 0
-      :interrupted => unsaved.interrupted_code
+      :interrupted => shutdown.interrupted_code
     }
   }
 }

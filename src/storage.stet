@@ -78,7 +78,7 @@ fn can_export_over(path: Path) -> Bool {
 }
 
 // Saves a plan that there was no chance to ask about, under a name that's free. Returns that name.
-pub fn rescue(table: Path, plan: Plan) -> Path {
+pub fn save_copy(table: Path, plan: Plan) -> Path {
   claim never uses files except [io.save_new]
 
   var number = 1
