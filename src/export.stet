@@ -8,6 +8,7 @@ import ./report
 import ./route { Holdings }
 import ./rules { can_run, is_full, keeps_limits }
 import ./timetable { Timetable }
+import ./timing_rules { is_safe }
 
 part proofs/export
 
@@ -22,7 +23,7 @@ const move_titles: List<Text> = [
 pub const opening: Text = move_titles.join(",")
 
 pub fn sequence(plan: Plan) -> Text {
-  claim succeeds == timetable.is_safe(plan)
+  claim succeeds == is_safe(plan)
 
   // A controller that keeps to the times in the text harms no wafer.
   claim if succeeds {

@@ -3,7 +3,8 @@ import ./plan { Move, Plan }
 import ./report
 import ./route { Fault, Route }
 import ./rules
-import ./timetable { Obstacle, Timetable, is_safe }
+import ./timetable { Obstacle, Timetable }
+import ./timing_rules { is_safe }
 
 pub type Outcome = timed(Timetable) | blocked(Obstacle)
 

@@ -9,6 +9,7 @@ import ./recipe { Order, Recipe }
 import ./route
 import ./rules { avoids_down_chambers, is_next_step }
 import ./timetable
+import ./timing_rules { is_safe, is_safe_cycle }
 
 part proofs/search
 

@@ -6,7 +6,8 @@ import ./plan { Millis, Plan, Station }
 import ./report
 import ./review { Review }
 import ./rules { is_full, ready_at, time_after }
-import ./timetable { Timetable, is_safe }
+import ./timetable { Timetable }
+import ./timing_rules { is_safe }
 
 // The columns before `first_column` are labels, which the cursor skips.
 pub table Sheet | title: Str | first_column: Size {

@@ -8,7 +8,7 @@ import ./review
 import ./rows { Correction }
 import ./search { Shortlist }
 import ./sheets { Sheet, alarm }
-import ./timetable
+import ./timing_rules { is_safe }
 
 const page_rows = 10
 const explanation_rows = 2
@@ -233,7 +233,7 @@ fn overwrite_dialog(edit app: App) {
 
 fn verdict(app: App) {
   claim before ui.text(line) {
-    line.starts_with(if timetable.is_safe(app.review.plan) { "✓" } else { "✗" })
+    line.starts_with(if is_safe(app.review.plan) { "✓" } else { "✗" })
   }
 
   ui.label(" {app.review.summary()}", style: Style { bold: true })

@@ -1,10 +1,6 @@
 // Why loosening the limits one at a time gives the best timing.
 part of timetable
 
-spec fn can_use(plan: Plan, timing: Solution) -> Bool {
-  timing.period >= 0 and can_run(plan, timing.times, timing.period)
-}
-
 spec fn overstay(plan: Plan, timing: Solution, chamber: Int) -> Int {
   rules.worst_overstay(plan, timing.times, timing.period, chamber, plan.moves.size)
 }

@@ -12,12 +12,11 @@ spec fn Offer.is_regular(self, steps: Recipe) -> Bool {
 
 // If its moves are a valid cycle, they get a ✓ with just these figures.
 spec fn Offer.is_timed(self, plan: Plan) -> Bool {
-  timetable.is_safe_cycle(with_moves(plan, self), @cycle)
-    and @travel == total_travel(with_moves(plan, self))
+  is_safe_cycle(with_moves(plan, self), @cycle) and @travel == total_travel(with_moves(plan, self))
 }
 
 spec fn Offer.is_true(self, plan: Plan, steps: Recipe) -> Bool {
-  @is_regular(steps) and @is_timed(plan) and timetable.is_safe(with_moves(plan, self))
+  @is_regular(steps) and @is_timed(plan) and is_safe(with_moves(plan, self))
 }
 
 spec fn Offer.needs_blank(self, plan: Plan, steps: Recipe) -> Bool {
