@@ -2,11 +2,16 @@
 //
 // In a move, the arm travels empty to the pickup, waits there if it has to, picks the wafer,
 // carries it and places it. Times count from the end of the previous cycle's last move.
-import ./plan { Move, Plan, Station }
+import ./legs {
+  Leg, Limits, are_legs_of, are_limits_of, are_wishes_of, constraints, keeps, laps,
+  legs_follow_rules, legs_of, legs_run_by_rules, limits_of, moves_overstay_by_legs, only_stay,
+  picks_are_in_order, row_before, row_keeps, row_runs, runs, since, wishes_of,
+}
+import ./plan { Plan, Station }
 import ./route
 import ./rules {
   arrives_at, can_run, has_trips, is_stay, keeps_limits, move_overstay, move_overstays, overstays,
-  placed_at, source, trip_time, waited,
+  placed_at, source, waited,
 }
 import ./solver { Constraint, Origin, Solution, are_met }
 import ./timing_rules {
@@ -36,16 +41,6 @@ pub data Timetable {
   // The chain of constraints that wouldn't fit in a shorter cycle.
   bottleneck: List<Origin>,
 }
-
-// The parts of a move that don't depend on the timing.
-data Leg { approach: Int, carry: Int, stay: Stay? }
-
-// The time that a wafer spends in a chamber. If `loaded_by` isn't an earlier row than the one that
-// picks the wafer, the stay crosses the cycle boundary.
-data Stay { chamber: Size, loaded_by: Size, process: Int, max_wait: Int? }
-
-// The longest that the timing may leave a finished wafer in each chamber.
-type Limits = List<Int?>
 
 pub spec fn Timetable.picks(self) -> [Int] { @rows.map(row => row.pick) }
 
@@ -135,7 +130,7 @@ pub fn of(plan: Plan) -> Timetable {
   claim if succeeds { result.blames_none_needlessly(plan) }
 
   if route.follow(plan).fault is some(fault) { fail Obstacle.route(fault) }
-  legs = legs_of(plan)
+  legs = legs_of(plan) catch blank { fail Obstacle.no_travel(blank.from, blank.to) }
   wanted = limits_of(plan)
   solution = best_timing(plan, legs, wanted)
   proof legs_follow_rules(plan, legs, wanted, solution.times, solution.period)
@@ -192,12 +187,6 @@ pub fn safe_cycle(plan: Plan) -> Int? {
   }
 
   if found.period == 0 { none } else { found.period }
-}
-
-fn limits_of(plan: Plan) -> Limits {
-  claim are_limits_of(plan, result)
-
-  plan.chambers.map(chamber => chamber.max_wait.map(ms => Int(ms)))
 }
 
 // The rows that take a wafer out after its limit.
@@ -368,134 +357,6 @@ fn tighten(
   }
 
   true
-}
-
-fn row_before(row: Size, rows: Size) -> Size {
-  if row == 0 { rows - 1 } else { row - 1 }
-}
-
-// How many cycle boundaries lie between a row and the next time that `to` comes round.
-fn laps(from: Size, to: Size) -> solver.Laps {
-  if from < to { 0 } else { 1 }
-}
-
-fn trip(plan: Plan, from: Station, to: Station) -> Int {
-  plan.travel_time(from, to) else fail Obstacle.no_travel(from, to)
-}
-
-fn legs_of(plan: Plan) -> List<Leg> {
-  claim if succeeds { are_legs_of(plan, result) }
-  claim succeeds == every row in 0..plan.moves.size { has_trips(plan, row) }
-  claim succeeds or fails Obstacle.no_travel(_, _)
-
-  var legs = List<Leg>()
-  for row in 0..plan.moves.size { legs.push(leg_of(plan, row)) }
-
-  legs
-}
-
-fn leg_of(plan: Plan, row: Size) -> Leg {
-  claim if succeeds { is_leg_of(plan, row, result) }
-  claim succeeds == has_trips(plan, row)
-  claim succeeds or fails Obstacle.no_travel(_, _)
-
-  move = plan.moves[row]
-  approach = trip(plan, plan.moves[row_before(row, plan.moves.size)].to, move.from)
-  carry = plan.pick + trip(plan, move.from, move.to) + plan.place
-  :chamber(chamber) = move.from else return Leg { approach, carry, stay: none }
-  stay = Stay {
-    chamber,
-    loaded_by: loading_row(plan.moves, row),
-    process: plan.chambers[chamber].process,
-    max_wait: plan.chambers[chamber].max_wait,
-  }
-
-  Leg { approach, carry, stay }
-}
-
-// The row that last loaded the chamber that this row picks from, in this cycle or the one before.
-fn loading_row(moves: [Move], row: Size) -> Size {
-  claim if moves[row].from is :chamber(_) { is_stay(moves, result, row) }
-
-  station = moves[row].from
-  moves[..row].find_last_where(move => move.to == station)
-    else moves.find_last_where(move => move.to == station)
-    else panic("a valid cycle loads each chamber that it empties")
-}
-
-// The solver's events are the beginnings of the picks.
-fn constraints(legs: [Leg], limits: Limits) -> List<Constraint> {
-  proved require are_linked(legs)
-  claim every other: Solution {
-    if other.times.size == legs.size {
-      are_met(result, other.times, other.period)
-        == (runs(legs, other.times, other.period)
-          and keeps(legs, limits, other.times, other.period))
-    }
-  }
-
-  var all = List<Constraint>()
-  for row, leg in legs {
-    invariant every other: Solution {
-      if other.times.size == legs.size {
-        are_met(all, other.times, other.period)
-          == every done in 0..row { row_runs(legs, other.times, other.period, done) }
-      }
-    }
-
-    previous = row_before(row, legs.size)
-    gap = legs[previous].carry + leg.approach
-    all.push(Constraint { from: previous, to: row, gap, laps: laps(previous, row), origin: :arm })
-    if leg.stay is some(stay) {
-      all.push(Constraint {
-        from: stay.loaded_by,
-        to: row,
-        gap: legs[stay.loaded_by].carry + stay.process,
-        laps: laps(stay.loaded_by, row),
-        origin: :process(stay.chamber),
-      })
-    }
-  }
-
-  // A limit pushes an earlier row, so going backward lets the solver settle in fewer passes.
-  for row, leg in reverse legs {
-    invariant every other: Solution {
-      if other.times.size == legs.size {
-        are_met(all, other.times, other.period)
-          == (runs(legs, other.times, other.period) and every done in row..legs.size {
-            row_keeps(legs, limits, other.times, other.period, done)
-          })
-      }
-    }
-
-    if leg.stay is some(stay) and limits[stay.chamber] is some(limit) {
-      all.push(limit_on(legs, row, stay, limit))
-    }
-  }
-
-  all
-}
-
-// For each row, the constraint that would keep its wafer within the plan's own limit.
-fn wishes_of(legs: [Leg]) -> List<Constraint?> {
-  proved require are_linked(legs)
-  claim are_wishes_of(legs, result)
-
-  List.filled_by(legs.size, row => {
-    stay = try legs[row].stay
-    limit_on(legs, row, stay, try stay.max_wait)
-  })
-}
-
-// The wafer that this row picks is loaded late enough to wait no longer than `limit`.
-fn limit_on(legs: [Leg], row: Size, stay: Stay, limit: Int) -> Constraint {
-  Constraint {
-    from: row,
-    to: stay.loaded_by,
-    gap: -(legs[stay.loaded_by].carry + stay.process + limit),
-    laps: -laps(stay.loaded_by, row),
-    origin: :limit(stay.chamber),
-  }
 }
 
 fn row_of(legs: [Leg], solution: Solution, row: Size) -> Row {

@@ -1,36 +1,6 @@
 // Why the timing that comes closest to each move's wish is the best for the moves.
 part of timetable
 
-spec fn leg_overstay(legs: [Leg], times: [Int], period: Int, row: Int) -> Int {
-  if 0 <= row < legs.size and legs[row].stay is some(stay) and stay.max_wait is some(limit) {
-    max(since(legs, times, period, stay.loaded_by, row) - stay.process - limit, 0)
-  } else {
-    0
-  }
-}
-
-spec fn are_wishes_of(legs: [Leg], wished: [Constraint?]) -> Bool {
-  wished.size == legs.size and every other: Solution {
-    every row, wish in wished {
-      if other.times.size == legs.size {
-        wishes.shortfall(wish, other) == leg_overstay(legs, other.times, other.period, row)
-      }
-    }
-  }
-}
-
-proof fn moves_overstay_by_legs(plan: Plan, legs: [Leg], times: [Int], period: Int) {
-  require are_legs_of(plan, legs), times.size == legs.size
-  claim every row in 0..legs.size {
-    move_overstay(plan, times, period, row) == leg_overstay(legs, times, period, row)
-  } by {
-    only_stay(plan, legs, times, period, row)
-    if legs[row].stay is some(stay) {
-      prove rules.last_load(plan.moves, stay.chamber, row) == stay.loaded_by
-    }
-  }
-}
-
 proof fn on_time_is_best_for_moves(plan: Plan, legs: [Leg], wanted: [Int?], timing: Solution) {
   require are_legs_of(plan, legs), are_limits_of(plan, wanted), timing.times.size == legs.size
   require keeps(legs, wanted, timing.times, timing.period),
