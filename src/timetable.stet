@@ -2,10 +2,10 @@
 //
 // In a move, the arm travels empty to the pickup, waits there if it has to, picks the wafer,
 // carries it and places it. Times count from the end of the previous cycle's last move.
+import ./best_timing
 import ./legs {
-  Leg, Limits, are_legs_of, are_limits_of, are_wishes_of, constraints, keeps, laps,
-  legs_follow_rules, legs_of, legs_run_by_rules, limits_of, moves_overstay_by_legs, only_stay,
-  picks_are_in_order, row_before, row_keeps, row_runs, runs, since, wishes_of,
+  Leg, are_legs_of, are_limits_of, keeps, laps, legs_follow_rules, legs_of, limits_of,
+  moves_overstay_by_legs, only_stay, picks_are_in_order, row_before, row_runs, runs, since,
 }
 import ./plan { Plan, Station }
 import ./route
@@ -13,13 +13,12 @@ import ./rules {
   arrives_at, can_run, has_trips, is_stay, keeps_limits, move_overstay, move_overstays, overstays,
   placed_at, source, waited,
 }
-import ./solver { Constraint, Origin, Solution, are_met }
+import ./solver { Origin, Solution }
 import ./timing_rules {
-  can_use, is_alternative, is_best, is_best_for_moves, is_in_time, is_safe, is_safe_cycle,
+  is_alternative, is_best, is_best_for_moves, is_in_time, is_safe, is_safe_cycle,
 }
-import ./wishes
 
-part proofs/limits, proofs/moves, proofs/timetable
+part proofs/timetable
 
 // Why a plan has no timetable.
 pub type Obstacle = route(route.Fault) | no_travel(from: Station, to: Station) | takes_no_time
@@ -132,7 +131,7 @@ pub fn of(plan: Plan) -> Timetable {
   if route.follow(plan).fault is some(fault) { fail Obstacle.route(fault) }
   legs = legs_of(plan) catch blank { fail Obstacle.no_travel(blank.from, blank.to) }
   wanted = limits_of(plan)
-  solution = best_timing(plan, legs, wanted)
+  solution = best_timing.of(plan, legs, wanted)
   proof legs_follow_rules(plan, legs, wanted, solution.times, solution.period)
   proof time_needs_a_cycle(plan, legs, solution.times, solution.period)
   prove if every row in 0..legs.size { not rules.takes_time(plan, row) } {
@@ -174,12 +173,14 @@ pub fn safe_cycle(plan: Plan) -> Int? {
   }
 
   (legs, wanted) = (legs_of(plan), limits_of(plan))
-  proof fits_by_legs(plan, legs, wanted)
-  prove every other: Solution { is_in_time(plan, other) == fits(plan, wanted, other) } by {
+  proof best_timing.fits_by_legs(plan, legs, wanted)
+  prove every other: Solution {
+    is_in_time(plan, other) == best_timing.fits(plan, wanted, other)
+  } by {
     legs_follow_rules(plan, legs, wanted, other.times, other.period)
   }
 
-  found = try solve(plan, legs, wanted)
+  found = try best_timing.within_limits(plan, legs, wanted)
   proof time_needs_a_cycle(plan, legs, found.times, found.period)
   prove if every row in 0..legs.size { not rules.takes_time(plan, row) } { found.period == 0 } by {
     at_once = Solution { period: 0, times: legs.map(_ => 0), critical: [] }
@@ -199,164 +200,6 @@ pub fn Timetable.late_rows(self) -> List<Size> {
   }
 
   late
-}
-
-fn best_timing(plan: Plan, legs: [Leg], wanted: Limits) -> Solution {
-  proved require are_legs_of(plan, legs) and are_limits_of(plan, wanted)
-  claim can_use(plan, result) and is_best(plan, result.times, result.period)
-  claim is_best_for_moves(plan, result.times, result.period)
-  claim every other: Solution {
-    if other.period >= 0
-        and runs(legs, other.times, other.period)
-        and keeps(legs, wanted, other.times, other.period) {
-      keeps(legs, wanted, result.times, result.period) and result.period <= other.period
-    }
-  }
-
-  proof fits_by_legs(plan, legs, wanted)
-  found = solve(plan, legs, wanted) else return spare_wafers(plan, legs)
-  proof no_overstay_is_best(plan, wanted, found)
-  proof on_time_is_best_for_moves(plan, legs, wanted, found)
-  found
-}
-
-// The limits may be looser than the plan's own.
-fn solve(plan: Plan, legs: [Leg], limits: Limits) -> Solution? {
-  proved require are_legs_of(plan, legs) and are_no_tighter(plan, limits)
-  claim if result is some(found) { is_shortest(plan, limits, found) }
-  claim if result is none {
-    every other: Solution { not fits(plan, limits, other) }
-  }
-
-  proof fits_by_legs(plan, legs, limits)
-  solver.solve(legs.size, constraints(legs, limits))
-}
-
-// For limits that can't all be kept. The chambers settle the cycle and their longest overstays, and
-// within those each move's wafer gets as close to its limit as it can.
-fn spare_wafers(plan: Plan, legs: [Leg]) -> Solution {
-  proved require are_legs_of(plan, legs)
-  claim can_use(plan, result) and is_best(plan, result.times, result.period)
-  claim is_best_for_moves(plan, result.times, result.period)
-
-  (limits, relaxed) = relax(plan, legs)
-  proof fits_by_legs(plan, legs, limits)
-  (required, wished) = (constraints(legs, limits), wishes_of(legs))
-  var timing = relaxed
-  wishes.grant_in_order(required, wished, edit timing)
-  proof closest_is_best_for_moves(plan, legs, limits, required, wished, timing)
-  timing
-}
-
-// Keeps each chamber's limit that fits with the ones before it, and then raises each of the others
-// by as little as it can.
-fn relax(plan: Plan, legs: [Leg]) -> (Limits, Solution) {
-  proved require are_legs_of(plan, legs)
-  claim is_shortest(plan, result.0, result.1)
-  claim every other: Solution {
-    if is_shortest(plan, result.0, other) { is_best(plan, other.times, other.period) }
-  }
-
-  var limits: Limits = List.filled(plan.chambers.size, none)
-  var best = solve(plan, legs, limits) else panic("without limits, a long enough cycle always fits")
-  for index, chamber in plan.chambers {
-    invariant is_shortest(plan, limits, best) and are_kept_in_order(plan, limits, index)
-
-    if chamber.max_wait is some(ms) { _ = tighten(plan, legs, index, ms, edit limits, edit best) }
-  }
-
-  spec kept = limits
-  for index, chamber in plan.chambers {
-    // The limits that were kept stay as they are, while the others are raised in turn.
-    invariant is_shortest(plan, limits, best) and are_stretched_least(plan, kept, limits, index)
-
-    spec before = limits
-    if chamber.max_wait is some(ms) and limits[index] is none {
-      proof still_breaks(plan, kept, limits, index)
-      stretch(plan, legs, index, ms, edit limits, edit best)
-    }
-
-    proof one_more_stretched(plan, kept, before, limits, index)
-  }
-
-  prove every other: Solution {
-    if is_shortest(plan, limits, other) { is_best(plan, other.times, other.period) }
-  } by {
-    least_stretch_is_best(plan, kept, limits, other)
-  }
-
-  (limits, best)
-}
-
-// Gives a chamber that can't keep a limit of `ms` the shortest that it can keep.
-fn stretch(
-  plan: Plan,
-  legs: [Leg],
-  chamber: Size,
-  ms: Int,
-  edit limits: Limits,
-  edit best: Solution,
-) {
-  proved require are_legs_of(plan, legs) and is_shortest(plan, limits, best)
-  proved require chamber < limits.size
-    and limits[chamber] is none
-    and plan.chambers[chamber].max_wait is some(entered)
-    and entered == ms
-  proved require must_overstay(plan, limits, chamber, 1)
-  claim is_shortest(plan, limits, best) and differ_only_at(old limits, limits, chamber)
-  claim limits[chamber] is some(limit)
-    and limit > ms
-    and must_overstay(plan, old limits, chamber, limit - ms)
-
-  // No wafer waits for longer than a cycle.
-  spec start = best
-  proof waits_fit_in_cycle(plan, legs, best.times, best.period, chamber, legs.size)
-  var too_short = ms, enough = best.period + 1
-  while enough - too_short > 1 {
-    invariant is_shortest(plan, limits, best) and differ_only_at(old limits, limits, chamber)
-    invariant ms <= too_short < enough
-      and must_overstay(plan, old limits, chamber, too_short + 1 - ms)
-    invariant if limits[chamber] is some(limit) {
-      limit == enough
-    } else {
-      enough == start.period + 1
-    }
-
-    middle = (too_short + enough) / 2
-    if tighten(plan, legs, chamber, middle, edit limits, edit best) {
-      enough = middle
-    } else {
-      too_short = middle
-    }
-  }
-}
-
-// Sets one chamber's limit and updates the best timing, unless no timing would be left.
-fn tighten(
-  plan: Plan,
-  legs: [Leg],
-  chamber: Size,
-  ms: Int,
-  edit limits: Limits,
-  edit best: Solution,
-) -> Bool {
-  proved require are_legs_of(plan, legs) and is_shortest(plan, limits, best)
-  proved require chamber < plan.chambers.size
-    and plan.chambers[chamber].max_wait is some(entered)
-    and entered <= ms
-  claim is_shortest(plan, limits, best) and differ_only_at(old limits, limits, chamber)
-  claim if result { limits[chamber] == ms } else { limits[chamber] == (old limits)[chamber] }
-  claim if not result {
-    must_overstay(plan, old limits, chamber, ms + 1 - entered_limit(plan, chamber))
-  }
-
-  before = replace(edit limits[chamber], ms)
-  best = solve(plan, legs, limits) else {
-    limits[chamber] = before
-    return false
-  }
-
-  true
 }
 
 fn row_of(legs: [Leg], solution: Solution, row: Size) -> Row {

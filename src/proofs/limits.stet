@@ -1,5 +1,5 @@
 // Why loosening the limits one at a time gives the best timing.
-part of timetable
+part of best_timing
 
 spec fn overstay(plan: Plan, timing: Solution, chamber: Int) -> Int {
   rules.worst_overstay(plan, timing.times, timing.period, chamber, plan.moves.size)
@@ -22,7 +22,7 @@ spec fn differ_only_at(before: [Int?], after: [Int?], chamber: Int) -> Bool {
     and every at in 0..after.size { at == chamber or before[at] == after[at] }
 }
 
-spec fn fits(plan: Plan, limits: [Int?], timing: Solution) -> Bool {
+pub spec fn fits(plan: Plan, limits: [Int?], timing: Solution) -> Bool {
   can_use(plan, timing) and every chamber, limit in limits {
     if limit is some(ms) {
       overstay(plan, timing, chamber) <= ms - entered_limit(plan, chamber)
@@ -221,7 +221,7 @@ proof fn limits_bound_overstays(
   }
 }
 
-proof fn fits_by_legs(plan: Plan, legs: [Leg], limits: [Int?]) {
+pub proof fn fits_by_legs(plan: Plan, legs: [Leg], limits: [Int?]) {
   require are_legs_of(plan, legs), are_no_tighter(plan, limits)
   claim every other: Solution {
     fits(plan, limits, other)
@@ -262,51 +262,5 @@ proof fn waits_fit_in_cycle(
     picks_are_in_order(plan, legs, times, period, 0, load)
     picks_are_in_order(plan, legs, times, period, row, max(row, load))
     picks_are_in_order(plan, legs, times, period, row, rows - 1)
-  }
-}
-
-// Starting the clock at another moment changes no wait.
-proof fn shifted_overstay(
-  plan: Plan,
-  picks: [Int],
-  times: [Int],
-  cycle: Int,
-  chamber: Int,
-  rows: Int,
-) {
-  require every unload in 0..plan.moves.size {
-    if plan.moves[unload].from is :chamber(index) {
-      load = rules.last_load(plan.moves, index, unload)
-      waited(plan, picks, cycle, load, unload) == waited(plan, times, cycle, load, unload)
-    }
-  }
-
-  claim rules.worst_overstay(plan, picks, cycle, chamber, rows)
-    == rules.worst_overstay(plan, times, cycle, chamber, rows)
-
-  if 0 < rows <= plan.moves.size {
-    shifted_overstay(plan, picks, times, cycle, chamber, rows - 1)
-  }
-}
-
-proof fn rows_overstay_alike(plan: Plan, legs: [Leg], solution: Solution, timetable: Timetable) {
-  require are_legs_of(plan, legs),
-    solution.times.size == legs.size,
-    timetable.rows.size == legs.size
-  require every row, timing in timetable.rows { is_row_of(legs, solution, row, timing) }
-  claim overstays(plan, timetable.picks(), solution.period)
-    == overstays(plan, solution.times, solution.period)
-
-  prove every row, leg in legs {
-    if leg.stay is some(stay) {
-      rules.last_load(plan.moves, stay.chamber, row) == stay.loaded_by
-    }
-  }
-
-  prove every chamber in 0..plan.chambers.size {
-    rules.worst_overstay(plan, timetable.picks(), solution.period, chamber, legs.size)
-      == overstay(plan, solution, chamber)
-  } by {
-    shifted_overstay(plan, timetable.picks(), solution.times, solution.period, chamber, legs.size)
   }
 }

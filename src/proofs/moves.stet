@@ -1,5 +1,5 @@
 // Why the timing that comes closest to each move's wish is the best for the moves.
-part of timetable
+part of best_timing
 
 proof fn on_time_is_best_for_moves(plan: Plan, legs: [Leg], wanted: [Int?], timing: Solution) {
   require are_legs_of(plan, legs), are_limits_of(plan, wanted), timing.times.size == legs.size
@@ -42,29 +42,4 @@ proof fn closest_is_best_for_moves(
   } by {
     prove fits(plan, limits, other)
   }
-}
-
-proof fn no_move_is_needlessly_late(plan: Plan, timetable: Timetable) {
-  require timetable.rows.size == plan.moves.size,
-    is_best_for_moves(plan, timetable.picks(), timetable.cycle)
-  require every row, timing in timetable.rows {
-    timing.overstay == move_overstay(plan, timetable.picks(), timetable.cycle, row)
-  }
-
-  claim timetable.blames_none_needlessly(plan)
-}
-
-proof fn moves_overstay_alike(plan: Plan, legs: [Leg], solution: Solution, timetable: Timetable) {
-  require are_legs_of(plan, legs),
-    solution.times.size == legs.size,
-    timetable.rows.size == legs.size
-  require every row, timing in timetable.rows { is_row_of(legs, solution, row, timing) }
-  claim move_overstays(plan, timetable.picks(), solution.period)
-    == move_overstays(plan, solution.times, solution.period)
-  claim every row, timing in timetable.rows {
-    timing.overstay == move_overstay(plan, timetable.picks(), solution.period, row)
-  }
-
-  moves_overstay_by_legs(plan, legs, solution.times, solution.period)
-  moves_overstay_by_legs(plan, legs, timetable.picks(), solution.period)
 }

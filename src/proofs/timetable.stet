@@ -73,6 +73,77 @@ proof fn rows_are_true(
   }
 }
 
+// Starting the clock at another moment changes no wait.
+proof fn shifted_overstay(
+  plan: Plan,
+  picks: [Int],
+  times: [Int],
+  cycle: Int,
+  chamber: Int,
+  rows: Int,
+) {
+  require every unload in 0..plan.moves.size {
+    if plan.moves[unload].from is :chamber(index) {
+      load = rules.last_load(plan.moves, index, unload)
+      waited(plan, picks, cycle, load, unload) == waited(plan, times, cycle, load, unload)
+    }
+  }
+
+  claim rules.worst_overstay(plan, picks, cycle, chamber, rows)
+    == rules.worst_overstay(plan, times, cycle, chamber, rows)
+
+  if 0 < rows <= plan.moves.size {
+    shifted_overstay(plan, picks, times, cycle, chamber, rows - 1)
+  }
+}
+
+proof fn rows_overstay_alike(plan: Plan, legs: [Leg], solution: Solution, timetable: Timetable) {
+  require are_legs_of(plan, legs),
+    solution.times.size == legs.size,
+    timetable.rows.size == legs.size
+  require every row, timing in timetable.rows { is_row_of(legs, solution, row, timing) }
+  claim overstays(plan, timetable.picks(), solution.period)
+    == overstays(plan, solution.times, solution.period)
+
+  prove every row, leg in legs {
+    if leg.stay is some(stay) {
+      rules.last_load(plan.moves, stay.chamber, row) == stay.loaded_by
+    }
+  }
+
+  prove every chamber in 0..plan.chambers.size {
+    rules.worst_overstay(plan, timetable.picks(), solution.period, chamber, legs.size)
+      == rules.worst_overstay(plan, solution.times, solution.period, chamber, legs.size)
+  } by {
+    shifted_overstay(plan, timetable.picks(), solution.times, solution.period, chamber, legs.size)
+  }
+}
+
+proof fn moves_overstay_alike(plan: Plan, legs: [Leg], solution: Solution, timetable: Timetable) {
+  require are_legs_of(plan, legs),
+    solution.times.size == legs.size,
+    timetable.rows.size == legs.size
+  require every row, timing in timetable.rows { is_row_of(legs, solution, row, timing) }
+  claim move_overstays(plan, timetable.picks(), solution.period)
+    == move_overstays(plan, solution.times, solution.period)
+  claim every row, timing in timetable.rows {
+    timing.overstay == move_overstay(plan, timetable.picks(), solution.period, row)
+  }
+
+  moves_overstay_by_legs(plan, legs, solution.times, solution.period)
+  moves_overstay_by_legs(plan, legs, timetable.picks(), solution.period)
+}
+
+proof fn no_move_is_needlessly_late(plan: Plan, timetable: Timetable) {
+  require timetable.rows.size == plan.moves.size,
+    is_best_for_moves(plan, timetable.picks(), timetable.cycle)
+  require every row, timing in timetable.rows {
+    timing.overstay == move_overstay(plan, timetable.picks(), timetable.cycle, row)
+  }
+
+  claim timetable.blames_none_needlessly(plan)
+}
+
 // A table with these moves gets a ✓, and just this cycle time.
 pub proof fn safe_cycle_is_shown(plan: Plan, cycle: Int) {
   require rules.is_valid_cycle(plan), is_safe_cycle(plan, cycle)
