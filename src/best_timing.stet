@@ -25,7 +25,11 @@ pub fn of(plan: Plan, legs: [Leg], wanted: Limits) -> Solution {
   }
 
   proof fits_by_legs(plan, legs, wanted)
-  found = within_limits(plan, legs, wanted) else return spare_wafers(plan, legs)
+  found = within_limits(plan, legs, wanted) else {
+    (limits, timing) = loosen_chamber_limits(plan, legs)
+    return shorten_move_overstays(plan, legs, limits, timing)
+  }
+
   proof no_overstay_is_best(plan, wanted, found)
   proof on_time_is_best_for_moves(plan, legs, wanted, found)
   found
@@ -43,25 +47,9 @@ pub fn within_limits(plan: Plan, legs: [Leg], limits: Limits) -> Solution? {
   solver.solve(legs.size, constraints(legs, limits))
 }
 
-// For limits that can't all be kept. The chambers settle the cycle and their longest overstays, and
-// within those each move's wafer gets as close to its limit as it can.
-fn spare_wafers(plan: Plan, legs: [Leg]) -> Solution {
-  proved require are_legs_of(plan, legs)
-  claim can_use(plan, result) and is_best(plan, result.times, result.period)
-  claim is_best_for_moves(plan, result.times, result.period)
-
-  (limits, relaxed) = relax(plan, legs)
-  proof fits_by_legs(plan, legs, limits)
-  (required, wished) = (constraints(legs, limits), wishes_of(legs))
-  var timing = relaxed
-  wishes.grant_in_order(required, wished, edit timing)
-  proof closest_is_best_for_moves(plan, legs, limits, required, wished, timing)
-  timing
-}
-
 // Keeps each chamber's limit that fits with the ones before it, and then raises each of the others
 // by as little as it can.
-fn relax(plan: Plan, legs: [Leg]) -> (Limits, Solution) {
+fn loosen_chamber_limits(plan: Plan, legs: [Leg]) -> (Limits, Solution) {
   proved require are_legs_of(plan, legs)
   claim is_shortest(plan, result.0, result.1)
   claim every other: Solution {
@@ -74,7 +62,9 @@ fn relax(plan: Plan, legs: [Leg]) -> (Limits, Solution) {
   for index, chamber in plan.chambers {
     invariant is_shortest(plan, limits, best) and are_kept_in_order(plan, limits, index)
 
-    if chamber.max_wait is some(ms) { _ = tighten(plan, legs, index, ms, edit limits, edit best) }
+    if chamber.max_wait is some(ms) {
+      _ = try_chamber_limit(plan, legs, index, ms, edit limits, edit best)
+    }
   }
 
   spec kept = limits
@@ -85,7 +75,7 @@ fn relax(plan: Plan, legs: [Leg]) -> (Limits, Solution) {
     spec before = limits
     if chamber.max_wait is some(ms) and limits[index] is none {
       proof still_breaks(plan, kept, limits, index)
-      stretch(plan, legs, index, ms, edit limits, edit best)
+      find_least_chamber_limit(plan, legs, index, ms, edit limits, edit best)
     }
 
     proof one_more_stretched(plan, kept, before, limits, index)
@@ -101,7 +91,7 @@ fn relax(plan: Plan, legs: [Leg]) -> (Limits, Solution) {
 }
 
 // Gives a chamber that can't keep a limit of `ms` the shortest that it can keep.
-fn stretch(
+fn find_least_chamber_limit(
   plan: Plan,
   legs: [Leg],
   chamber: Size,
@@ -135,7 +125,7 @@ fn stretch(
     }
 
     middle = (too_short + enough) / 2
-    if tighten(plan, legs, chamber, middle, edit limits, edit best) {
+    if try_chamber_limit(plan, legs, chamber, middle, edit limits, edit best) {
       enough = middle
     } else {
       too_short = middle
@@ -144,7 +134,7 @@ fn stretch(
 }
 
 // Sets one chamber's limit and updates the best timing, unless no timing would be left.
-fn tighten(
+fn try_chamber_limit(
   plan: Plan,
   legs: [Leg],
   chamber: Size,
@@ -169,4 +159,28 @@ fn tighten(
   }
 
   true
+}
+
+// The chambers have settled the cycle and their longest overstays. Within those, this brings each
+// move's wafer as close to its limit as it can.
+fn shorten_move_overstays(
+  plan: Plan,
+  legs: [Leg],
+  limits: Limits,
+  take settled: Solution,
+) -> Solution {
+  proved require are_legs_of(plan, legs) and is_shortest(plan, limits, settled)
+  proved require every other: Solution {
+    if is_shortest(plan, limits, other) { is_best(plan, other.times, other.period) }
+  }
+
+  claim can_use(plan, result) and is_best(plan, result.times, result.period)
+  claim is_best_for_moves(plan, result.times, result.period)
+
+  proof fits_by_legs(plan, legs, limits)
+  (required, wished) = (constraints(legs, limits), wishes_of(legs))
+  var timing = settled
+  wishes.grant_in_order(required, wished, edit timing)
+  proof closest_is_best_for_moves(plan, legs, limits, required, wished, timing)
+  timing
 }
