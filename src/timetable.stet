@@ -133,14 +133,7 @@ pub fn of(plan: Plan) -> Timetable {
   wanted = limits_of(plan)
   solution = best_timing.of(plan, legs, wanted)
   proof legs_follow_rules(plan, legs, wanted, solution.times, solution.period)
-  proof time_needs_a_cycle(plan, legs, solution.times, solution.period)
-  prove if every row in 0..legs.size { not rules.takes_time(plan, row) } {
-    solution.period == 0
-  } by {
-    at_once = Solution { period: 0, times: legs.map(_ => 0), critical: [] }
-    prove runs(legs, at_once.times, 0) and keeps(legs, wanted, at_once.times, 0)
-  }
-
+  proof zero_cycle_means_no_time(plan, legs, wanted, solution)
   if solution.period == 0 { fail Obstacle.takes_no_time }
   timetable = Timetable {
     cycle: solution.period,
@@ -181,12 +174,7 @@ pub fn safe_cycle(plan: Plan) -> Int? {
   }
 
   found = try best_timing.within_limits(plan, legs, wanted)
-  proof time_needs_a_cycle(plan, legs, found.times, found.period)
-  prove if every row in 0..legs.size { not rules.takes_time(plan, row) } { found.period == 0 } by {
-    at_once = Solution { period: 0, times: legs.map(_ => 0), critical: [] }
-    prove runs(legs, at_once.times, 0) and keeps(legs, wanted, at_once.times, 0)
-  }
-
+  proof zero_cycle_means_no_time(plan, legs, wanted, found)
   if found.period == 0 { none } else { found.period }
 }
 

@@ -39,6 +39,27 @@ proof fn time_needs_a_cycle(plan: Plan, legs: [Leg], times: [Int], period: Int) 
   }
 }
 
+// The best timing has a cycle of 0 just when no move takes any time.
+proof fn zero_cycle_means_no_time(plan: Plan, legs: [Leg], limits: [Int?], best: Solution) {
+  require are_legs_of(plan, legs), are_limits_of(plan, limits)
+  require best.period >= 0, runs(legs, best.times, best.period)
+  require every other: Solution {
+    if other.period >= 0
+        and runs(legs, other.times, other.period)
+        and keeps(legs, limits, other.times, other.period) {
+      best.period <= other.period
+    }
+  }
+
+  claim (best.period == 0) == every row in 0..legs.size { not rules.takes_time(plan, row) }
+
+  time_needs_a_cycle(plan, legs, best.times, best.period)
+  prove if every row in 0..legs.size { not rules.takes_time(plan, row) } { best.period == 0 } by {
+    at_once = Solution { period: 0, times: legs.map(_ => 0), critical: [] }
+    prove runs(legs, at_once.times, 0) and keeps(legs, limits, at_once.times, 0)
+  }
+}
+
 // The rows are the solution, on a clock that starts with the cycle.
 proof fn rows_are_true(
   plan: Plan,
