@@ -18,6 +18,9 @@ pub data Stay { chamber: Size, loaded_by: Size, process: Int, max_wait: Int? }
 // The longest that the timing may leave a finished wafer in each chamber.
 pub type Limits = List<Int?>
 
+// A move's two travel times: to its pickup, and from there to its destination.
+pub data Trips { empty: Int, loaded: Int }
+
 // The arm has to make this trip, and no time has been entered for it.
 pub data BlankTrip { from: Station, to: Station }
 
@@ -30,7 +33,6 @@ pub fn limits_of(plan: Plan) -> Limits {
 pub fn legs_of(plan: Plan) -> List<Leg> {
   claim if succeeds { are_legs_of(plan, result) }
   claim succeeds == every row in 0..plan.moves.size { has_trips(plan, row) }
-  claim succeeds or fails BlankTrip { .. }
 
   var legs = List<Leg>()
   for row in 0..plan.moves.size { legs.push(leg_of(plan, row)) }
@@ -41,12 +43,10 @@ pub fn legs_of(plan: Plan) -> List<Leg> {
 fn leg_of(plan: Plan, row: Size) -> Leg {
   claim if succeeds { is_leg_of(plan, row, result) }
   claim succeeds == has_trips(plan, row)
-  claim succeeds or fails BlankTrip { .. }
 
-  move = plan.moves[row]
-  approach = trip(plan, plan.moves[row_before(row, plan.moves.size)].to, move.from)
-  carry = plan.pick + trip(plan, move.from, move.to) + plan.place
-  :chamber(chamber) = move.from else return Leg { approach, carry, stay: none }
+  trips = trips_of(plan, row)
+  (approach, carry) = (trips.empty, plan.pick + trips.loaded + plan.place)
+  :chamber(chamber) = plan.moves[row].from else return Leg { approach, carry, stay: none }
   stay = Stay {
     chamber,
     loaded_by: loading_row(plan.moves, row),
@@ -55,6 +55,12 @@ fn leg_of(plan: Plan, row: Size) -> Leg {
   }
 
   Leg { approach, carry, stay }
+}
+
+pub fn trips_of(plan: Plan, row: Size) -> Trips {
+  move = plan.moves[row]
+  previous = plan.moves[row_before(row, plan.moves.size)]
+  Trips { empty: trip(plan, previous.to, move.from), loaded: trip(plan, move.from, move.to) }
 }
 
 fn trip(plan: Plan, from: Station, to: Station) -> Int {

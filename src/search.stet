@@ -1,6 +1,7 @@
 // Times every regular order of a tool's moves, and keeps the best safe ones.
 //
 // The largest tools have 645,120 orders. Each takes a few microseconds, so none has to be skipped.
+import ./legs
 import ./order_rules {
   are_moves_of, has_all_trips, is_better, is_round, is_start, total_travel, travel_in,
 }
@@ -150,18 +151,14 @@ fn travel_of(plan: Plan) -> Int {
   claim result == total_travel(plan)
 
   var total = 0
-  for row, move in plan.moves {
+  for row in 0..plan.moves.size {
     invariant total == range_list(0, row).sum(done => travel_in(plan, done))
 
-    previous = plan.moves[if row == 0 { plan.moves.size - 1 } else { row - 1 }]
-    total += trip(plan, previous.to, move.from) + trip(plan, move.from, move.to)
+    trips = legs.trips_of(plan, row) catch _ { panic("an order that's timed has all its trips") }
+    total += trips.empty + trips.loaded
   }
 
   total
-}
-
-fn trip(plan: Plan, from: Station, to: Station) -> Int {
-  plan.travel_time(from, to) else panic("an order that's been timed has all its trips")
 }
 
 fn Offer.beats(self, other: Offer) -> Bool {
