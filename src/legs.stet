@@ -57,7 +57,8 @@ fn leg_of(plan: Plan, row: Size) -> Leg {
   Leg { approach, carry, stay }
 }
 
-pub fn trips_of(plan: Plan, row: Size) -> Trips {
+// This is inline because the search calls it for every move of every order.
+pub inline fn trips_of(plan: Plan, row: Size) -> Trips {
   move = plan.moves[row]
   previous = plan.moves[row_before(row, plan.moves.size)]
   Trips { empty: trip(plan, previous.to, move.from), loaded: trip(plan, move.from, move.to) }
