@@ -9,6 +9,7 @@ import extra/tui
 import server/scenarios { HostProcess, becomes_true, read_file, start_command, write_file }
 import ./samples { with_down, with_etch2 }
 import ./screen_tests/go
+import ./screen_tests/keys { down, right }
 
 fn screen(app: HostProcess) -> Text {
   var pane = tui.Pane.new(80, 24, 0)
@@ -47,6 +48,26 @@ fn link(at: Path, target: Path) {
 fn hard_link(at: Path, target: Path) {
   scenarios.main_host().edit_disk(disk => with Fs, Disk, FileInfo, FileControl = edit disk {
     file_details.make_hard_link(target, at) catch _ { panic("the name is free") }
+  })
+}
+
+test "the example in README.md runs as it's shown" with scenarios {
+  scenarios.run(main, autostart: false, () => {
+    app = start("demo.json")
+    press(app, "", "Cycle 69,000 ms for 1 wafer · 52.17 wafers/hour · paced by Etch")
+    press(app, "\t{down}{right}{right}1s\r", "✗ Move 2: the wafer in Rinse waits 7,000 ms too long")
+    press(app, "o", "48.64    74,000     13,000       2  In 3 1 2")
+    press(app, "\r", "Cycle 74,000 ms for 1 wafer · 48.64 wafers/hour · paced by Etch, Rinse")
+    expect exit_code(app, "xqy") == 0 and read_file("demo.json") is not none
+    expect read_file("demo.cycle.csv") == """
+      move,from,to,start_ms,arm_wait_ms,cause,pick_ms,done_ms,wafer_wait_ms,cycle_ms,Etch holds,Etch ready_ms,Rinse holds,Rinse ready_ms,Dry holds,Dry ready_ms
+      start,,,,,,,,,74000,,,,,W1,20000
+      1,In,Etch,0,0,,2500,6000,,74000,W2,66000,,,W1,20000
+      2,Dry,Out,6000,12000,Dry process,20000,23500,0,74000,W2,66000,,,,
+      3,Etch,Rinse,23500,40000,Etch process,66000,69500,0,74000,,,W2,70500,,
+      4,Rinse,Dry,69500,1000,Rinse process,70500,74000,0,74000,,,,,W2,94000
+
+      """
   })
 }
 
