@@ -119,8 +119,8 @@ test "the cycle is the shortest that a search of every timing finds" {
   expect shortest_by_search(plan, 20) == expected
 }
 
-// Orders timings as NOTES.md does: by which chambers overstay, then by how much, then by the cycle,
-// then by which moves overstay, and then by how much.
+// Orders timings as README.md does: by which chambers overstay, then by how much, then by the
+// cycle, then by which moves overstay, and then by how much.
 type Rank = (List<Bool>, List<Int>, Int, List<Bool>, List<Int>)
 
 fn rank(plan: Plan, rows: [Row]) -> Rank {
